@@ -37,8 +37,61 @@ pub fn Ballots.new(deadline: Moment) -> Ballots {
 
 pub fn Ballots.choice_of(self, member: Member) -> Choice? { @live.get(member)?.choice }
 
+spec fn Ballots.asks_for(self, request: Request, choice: Choice) -> Bool {
+  match request {
+    :choose(named) => named == choice
+    :same_as(other) => @live.get(other) is some(theirs) and theirs.choice == choice
+    :withdraw(_) | :unclear(_) => false
+  }
+}
+
 // Applies all that one post asks for, or none of it.
 pub fn Ballots.cast(edit self, post: Heading, requests: [Request]) -> Outcome {
+  spec before = old self
+  spec is_in_time = post.posted <= before.deadline
+
+  claim @deadline == before.deadline
+
+  // Nobody else's vote changes, even if they once said "same as" this author.
+  claim every other: Member {
+    other == post.author or @live.get(other) == before.live.get(other)
+  }
+
+  // The outcome that's reported is what happened to the author's vote.
+  claim match result {
+    :voted(vote) => @live.get(post.author) == vote and vote.post == post.number
+    :withdrew => not @live.has(post.author)
+    :nothing | :late | :unclear(_) => identical(self, before)
+  }
+
+  claim (result is :nothing) == requests.is_empty()
+  claim (result is :late) == (not is_in_time and not requests.is_empty())
+  claim if is_in_time and requests.any(request => request is :unclear(_)) { result is :unclear(_) }
+
+  // A post that asks for one clear thing gets it.
+  claim if is_in_time and requests is [request] {
+    match request {
+      :choose(choice) => @choice_of(post.author) == choice
+      :same_as(other) => if before.live.get(other) is some(theirs) {
+        @choice_of(post.author) == theirs.choice
+      } else {
+        result is :unclear(_)
+      }
+      :withdraw(none) => result is :withdrew
+      :withdraw(some(choice)) => (result is :withdrew) == (before.choice_of(post.author) == choice)
+      :unclear(_) => true
+    }
+  }
+
+  // Nobody is given a choice that they didn't ask for, or loses a vote without withdrawing it.
+  claim if result is :voted(vote) {
+    any request in requests { before.asks_for(request, vote.choice) }
+  }
+
+  claim if result is :withdrew {
+    every request in requests { request is :withdraw(_) }
+  }
+
   if requests.is_empty() { return :nothing }
   if post.posted > @deadline { return :late }
 
@@ -88,5 +141,9 @@ fn Ballots.resolve(self, post: Heading, request: Request) -> Outcome {
 
 // The live votes for a choice, in the order that they were posted.
 pub fn Ballots.votes_for(self, choice: Choice) -> List<Vote> {
+  claim every vote in result { vote.choice == choice and @live.get(vote.member) == vote }
+  claim every _, vote in @live { vote.choice != choice or result.has(vote) }
+  claim result.size == @live.values().count(vote => vote.choice == choice)
+
   @live.values().filter(vote => vote.choice == choice).sorted_by(vote => vote.post)
 }
