@@ -1,0 +1,64 @@
+// Splits a post into text and the bracket tags that matter to a vote.
+
+pub type Tag = bold | quote | strike | code
+pub type Token = text(Str) | open(Tag) | close(Tag)
+
+const brackets = ascii_set("[]")
+const name_bytes = ascii_set_where(c => c.is_letter())
+
+// These tags only change how text looks, so a vote reads the same without them.
+const decorations: List<Text> = [
+  "i", "em", "u", "color", "colour", "size", "font", "highlight", "sub", "sup", "url", "center",
+  "centre", "left", "right", "spoiler", "user", "mention",
+]
+
+table tag_named(name: Str) -> Tag? {
+  "b" or "strong"          => :bold
+  "quote"                  => :quote
+  "s" or "strike" or "del" => :strike
+  "code" or "noparse"      => :code
+  else                     => none
+}
+
+// Decorations are dropped, and brackets that aren't a known tag stay as text.
+pub fn tokenize(post: Str) -> List<Token> {
+  var tokens = List<Token>(), text_start = 0, at = 0
+  while post[at..].find('[') is some(offset) {
+    start = at + offset
+    at = start + 1
+    (size, token) = read_tag(post[at..]) else continue
+    if text_start < start { tokens.push(:text(post[text_start..start])) }
+    if token is some(tag) { tokens.push(tag) }
+    at += size
+    text_start = at
+  }
+
+  if text_start < post.size { tokens.push(:text(post[text_start..])) }
+
+  tokens
+}
+
+// Reads what follows a "[". Returns the size of the tag, and its token unless it's a decoration.
+fn read_tag(rest: Str) -> (Int, Token?)? {
+  end = rest.find_in(brackets) else rest.size
+  is_complete = rest[end..].starts_with("]")
+  size = if is_complete { end + 1 } else { end }
+  is_closing = rest.starts_with("/")
+  inside = rest[..end].trim_prefix("/").trim_end()
+  name_size = inside.skip(0, name_bytes)
+  name = inside[..name_size].lower_ascii()
+  attributes = inside[name_size..]
+
+  // A quotation's attributes are free text, which may hold brackets, as in [quote="Ann [admin]"].
+  // Missing one would let it vote, so it's recognized more loosely than the other tags.
+  is_tag = if name == "quote" {
+    attributes.get(0) is none | some('=' | ':' | ' ' | '\t' | '\n')
+  } else {
+    is_complete and attributes.get(0) is none | some('=' | ':')
+  }
+
+  if not is_tag { return none }
+  if decorations.has(name) { return (size, none) }
+  tag = try tag_named(name)
+  (size, if is_closing { :close(tag) } else { :open(tag) })
+}
