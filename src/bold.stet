@@ -1,0 +1,91 @@
+// Finds what a post's author put in bold, leaving out what's quoted, struck out or shown as code.
+import ./tags { Tag, Token, tokenize }
+
+pub data Bold {
+  phrases: List<Text>,
+  // The tags don't pair up, in a way that leaves doubt about which bold text is the author's own.
+  is_broken: Bool,
+}
+
+// A text token that's in bold. The pieces of one stretch of bold have the same `phrase`.
+data Piece { position: Int, phrase: Int }
+
+// How many tags of each kind are open. Each kind is counted apart, so that tags which overlap, as
+// in [b][s]…[/b][/s], still close.
+data Depths { bold: Size = 0, quote: Size = 0, strike: Size = 0, code: Size = 0 }
+
+fn Depths.of(self, tag: Tag) -> edit Size {
+  match tag {
+    :bold => @bold
+    :quote => @quote
+    :strike => @strike
+    :code => @code
+  }
+}
+
+fn Depths.is_hidden(self) -> Bool { @quote > 0 or @strike > 0 or @code > 0 }
+
+// A quotation that was trimmed in the middle of its bold doesn't make the reply bold.
+fn Depths.ignores(self, tag: Tag) -> Bool { tag is :bold and (@quote > 0 or @code > 0) }
+
+fn Depths.pass(edit self, token: Token) {
+  match token {
+    :open(tag) if not @ignores(tag) => @of(tag) += 1
+    :close(tag) if not @ignores(tag) and @of(tag) > 0 => @of(tag) -= 1
+    else => {}
+  }
+}
+
+pub fn find(post: Str) -> Bold {
+  tokens = tokenize(post)
+  pieces = own_bold(tokens)
+  phrases = pieces.chunks_by(piece => piece.phrase).map(run => text_of(tokens, run))
+  Bold { phrases: phrases.filter(phrase => not phrase.is_blank()), is_broken: is_broken(tokens) }
+}
+
+fn own_bold(tokens: [Token]) -> List<Piece> {
+  var pieces = List<Piece>(), depths = Depths {}, phrase = 0
+  for position, token in tokens {
+    if depths.bold == 0 { phrase = position }
+    if token is :text(_) and depths.bold > 0 and not depths.is_hidden() {
+      pieces.push(Piece { position, phrase })
+    }
+
+    depths.pass(token)
+  }
+
+  pieces
+}
+
+// A space stands for whatever was left out between two pieces, so that their words don't join.
+fn text_of(tokens: [Token], pieces: [Piece]) -> Text {
+  var phrase = ""
+  for index, piece in pieces {
+    if index > 0 and pieces[index - 1].position + 1 < piece.position { phrase.add(" ") }
+    :text(text) = tokens[piece.position] else panic("a piece is always text")
+    phrase.add(text)
+  }
+
+  phrase
+}
+
+fn is_broken(tokens: [Token]) -> Bool {
+  var depths = Depths {}, has_own_bold = false, is_hiding_bold = false
+  for token in tokens {
+    match token {
+      :open(:bold) => if depths.is_hidden() { is_hiding_bold = true } else { has_own_bold = true }
+      // A vote may have lost its opening tag. After a whole one, an extra [/b] is harmless.
+      :close(:bold) => if depths.bold == 0 and not depths.is_hidden() and not has_own_bold {
+        return true
+      }
+      // With its opening tag lost, the quotation or strikeout may cover any of the bold before it.
+      :close(tag) => if depths.of(tag) == 0 and has_own_bold { return true }
+      :open(_) | :text(_) => {}
+    }
+
+    depths.pass(token)
+    if not depths.is_hidden() { is_hiding_bold = false }
+  }
+
+  depths.bold > 0 or is_hiding_bold
+}
