@@ -43,9 +43,32 @@ pub fn find(post: Str) -> Bold {
   Bold { phrases: phrases.filter(phrase => not phrase.is_blank()), is_broken: is_broken(tokens) }
 }
 
+// Some stretch at the end of `before` opens the tag more often than it closes it.
+spec fn is_inside(before: [Token], tag: Tag) -> Bool {
+  any start in 0..=before.size { surplus(before[start..], tag) > 0 }
+}
+
+spec fn surplus(tokens: [Token], tag: Tag) -> Int {
+  tokens.count(token => token == :open(tag)) - tokens.count(token => token == :close(tag))
+}
+
 fn own_bold(tokens: [Token]) -> List<Piece> {
+  // However the tags nest, overlap or fail to close, no piece is quoted, struck out or code.
+  claim every piece in result {
+    0 <= piece.position < tokens.size
+      and not is_inside(tokens[..piece.position], :quote)
+      and not is_inside(tokens[..piece.position], :strike)
+      and not is_inside(tokens[..piece.position], :code)
+  }
+
   var pieces = List<Piece>(), depths = Depths {}, phrase = 0
   for position, token in tokens {
+    invariant every start in 0..=position {
+      surplus(tokens[start..position], :quote) <= depths.quote
+        and surplus(tokens[start..position], :strike) <= depths.strike
+        and surplus(tokens[start..position], :code) <= depths.code
+    }
+
     if depths.bold == 0 { phrase = position }
     if token is :text(_) and depths.bold > 0 and not depths.is_hidden() {
       pieces.push(Piece { position, phrase })
