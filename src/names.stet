@@ -1,0 +1,98 @@
+// Works out which choice or member some words stand for.
+import ./words
+
+const min_abbreviation_chars = 3
+const small_words: List<Text> = ["a", "and", "at", "in", "of", "on", "the", "to"]
+
+// One way to write a name: the name itself, or one of its nicknames.
+data Spelling { name: Text, words: List<Text>, core: List<Text>, initials: List<Text> }
+
+pub type Names { spellings: List<Spelling> = [] }
+
+pub fn Names.new() -> Names { Names {} }
+
+pub fn Names.add(edit self, name: Str, spelling: Str) {
+  all = words.split(spelling)
+  @spellings.push(Spelling { name, words: all, core: words.core(all), initials: initials_of(all) })
+}
+
+// Every choice that the phrase could stand for. A name or nickname that's written out in full beats
+// an abbreviation, or "Chester" could never be chosen over "Chester Zoo".
+pub fn Names.choices_for(self, phrase: [Text]) -> List<Text> {
+  exact = @exactly(phrase)
+  core = words.core(phrase)
+  if not exact.is_empty() or core.is_empty() { return exact }
+
+  in_full = @names_where(spelling => spelling.core == core)
+  if not in_full.is_empty() or not core.any(is_telling) { return in_full }
+
+  @names_where(spelling => spelling.is_shortened_to(core))
+}
+
+// The same for members. The phrase is known to be a name, so Will and May aren't common words here.
+pub fn Names.members_for(self, phrase: [Text]) -> List<Text> {
+  exact = @exactly(phrase)
+  name = words.without_sign_off(phrase)
+  if not exact.is_empty() or name.is_empty() { return exact }
+
+  in_full = @exactly(name)
+  if not in_full.is_empty() { return in_full }
+
+  @names_where(spelling => spelling.is_shortened_to(name))
+}
+
+pub fn Names.exactly(self, phrase: [Text]) -> List<Text> {
+  if phrase.is_empty() { return [] }
+  @names_where(spelling => spelling.words == phrase)
+}
+
+// Whether any one word of the phrase could stand for a choice.
+pub fn Names.is_mentioned_in(self, phrase: [Text]) -> Bool {
+  phrase.any(word => is_telling(word) and not @choices_for([word]).is_empty())
+}
+
+fn Names.names_where(self, fits: fn(Spelling) -> Bool) -> List<Text> {
+  var names = Set<Text>()
+  for spelling in @spellings {
+    if fits(spelling) { _ = names.add(spelling.name) }
+  }
+
+  names.keys()
+}
+
+fn is_telling(word: Str) -> Bool { not words.is_common(word) }
+
+// Either the initials, or some of the words in order, each whole or cut short.
+fn Spelling.is_shortened_to(self, phrase: [Text]) -> Bool {
+  if phrase is [word] and @initials.has(word) and is_telling(word) { return true }
+
+  var matched = 0
+  for whole in @words {
+    if matched < phrase.size and is_short_for(phrase[matched], whole) { matched += 1 }
+  }
+
+  matched == phrase.size
+    and phrase.any(word => @words.has(word) or word.char_count() >= min_abbreviation_chars)
+}
+
+// A number isn't short for a longer one. A lone letter is an initial, even if it's "a" or "i".
+fn is_short_for(word: Str, whole: Str) -> Bool {
+  if not whole.starts_with(word) { return false }
+  word == whole
+    or (not word.bytes.any(byte => byte.is_digit()) and (word.size == 1 or is_telling(word)))
+}
+
+// "Museum of Science and Industry" has "mosai" and "msi".
+fn initials_of(all: [Text]) -> List<Text> {
+  main = all.filter(word => not small_words.has(word))
+  [first_letters(all), first_letters(main)].filter(initials => initials.char_count() >= 2)
+}
+
+fn first_letters(all: [Text]) -> Text {
+  var letters = ""
+  for word in all {
+    if word.chars.first() is some(letter) { letters.push_char(letter) }
+  }
+
+  letters
+}

@@ -1,0 +1,85 @@
+fn outings() -> Names {
+  var names = Names.new()
+  for name in [
+    "Chester",
+    "Chester Zoo",
+    "Lyme Park",
+    "Tatton Park",
+    "Go Ape",
+    "The Lowry",
+    "Route 660 Diner",
+    "Museum of Science and Industry",
+    "Nottingham Castle",
+    "Canal Night Out",
+  ] {
+    names.add(name, name)
+  }
+
+  names.add("Lyme Park", "Pemberley")
+  names.add("Lyme Park", "Lyme Hall")
+  names
+}
+
+fn meaning(phrase: Str) -> Text { outings().choices_for(words.split(phrase)).join("|") }
+
+test "a name or nickname in full beats an abbreviation" {
+  expect meaning("chester") == "Chester"
+  expect meaning("I vote for Chester, please") == "Chester"
+  expect meaning("PEMBERLEY!") == "Lyme Park"
+  expect meaning("vote: go ape") == "Go Ape"
+  expect meaning("Lowry") == "The Lowry"
+}
+
+test "a name can be shortened to some words, their beginnings or its initials" {
+  expect meaning(each("zoo", "Ches. Zoo", "C Zoo", "chester z", "CZ")) == "Chester Zoo"
+  expect meaning(each("mus", "science & industry", "MSI", "mosai"))
+    == "Museum of Science and Industry"
+  expect meaning(each("lyme", "pember")) == "Lyme Park"
+}
+
+test "an abbreviation gives every name that it fits" {
+  expect meaning("the park") == "Lyme Park|Tatton Park"
+  expect meaning("chest") == "Chester|Chester Zoo"
+}
+
+test "everyday words, scraps and negations stand for nothing" {
+  phrase = each(
+    "",
+    "not",
+    "can",
+    "and",
+    "out",
+    "the",
+    "ly",
+    "l p",
+    "route 66",
+    "no castle",
+    "not the zoo",
+    "zoo or lyme",
+  )
+  expect meaning(phrase) == ""
+}
+
+test "a phrase may mention a name without standing for it" {
+  expect outings().is_mentioned_in(words.split("anything but the zoo"))
+  expect not outings().is_mentioned_in(words.split("do not be late"))
+}
+
+fn who(phrase: Str) -> Text {
+  var names = Names.new()
+  for name in ["Will Hart", "Dave Jones", "Dave Smith", "Jo Herbert", "Joanna Lee"] {
+    names.add(name, name)
+  }
+
+  names.members_for(words.split(phrase)).join("|")
+}
+
+test who {
+  "Will"          => "Will Hart"
+  "Jo"            => "Jo Herbert"
+  "Dave S please" => "Dave Smith"
+  "DJ"            => "Dave Jones"
+  "Dave"          => "Dave Jones|Dave Smith"
+  "Will Jones"    => ""
+  "her"           => ""
+}

@@ -1,0 +1,57 @@
+// Text as a list of words, for comparing what people type.
+import unicode
+
+// Lower-case words without punctuation or accents, so that "King's Café" is "kings cafe".
+pub fn split(text: Str) -> List<Text> {
+  var spaced = ""
+  for c in unicode.nfkd(unicode.fold_full(text)).chars {
+    if c == '&' {
+      spaced.add(" and ")
+    } else if unicode.is_letter(c) or unicode.is_digit(c) {
+      spaced.push_char(unicode.fold_char(c))
+    } else if not is_within_word(c) {
+      spaced.push(' ')
+    }
+  }
+
+  spaced.words().map(word => copy word)
+}
+
+// Apostrophes, accents and invisible characters are dropped without ending the word.
+fn is_within_word(c: Char) -> Bool {
+  c is '\'' | '’' | '‘' | '\u{300}'..='\u{36f}' or unicode.is_default_ignorable(c)
+}
+
+// What may come before and after a name without changing what's meant, as in "I vote for the zoo
+// please". Neither has a word that could turn a vote around, such as "not" or "against".
+const lead_ins = Set.of(split("""
+  a actually am be change changing choice choose definitely down for go going i id ill im is it
+  its lets like make me my new now ok okay pick please put so switch switching that the to vote
+  votes voting well will with would yes
+  """))
+const sign_offs = Set.of(split("""
+  again definitely for gets instead is it me my now please thanks then too vote
+  """))
+
+// Members put these in bold for emphasis, so "not" mustn't pass for Nottingham.
+const everyday = Set.of(split("""
+  against all an and any anything are at bad but by can cant did do does dont ever everyone from
+  had has have her here him his how if in may maybe more most much must need never no none not of
+  off on one only or our out over really she should that them there they this up us very was we
+  what when who why wont yet you your
+  """))
+
+pub fn is_common(word: Str) -> Bool {
+  lead_ins.has(word) or sign_offs.has(word) or everyday.has(word)
+}
+
+pub fn without_lead_in(words: [Text]) -> [Text] {
+  words[(words.find_where(word => not lead_ins.has(word)) else words.size)..]
+}
+
+pub fn without_sign_off(words: [Text]) -> [Text] {
+  last = words.find_last_where(word => not sign_offs.has(word)) else return words[..0]
+  words[..last + 1]
+}
+
+pub fn core(words: [Text]) -> [Text] { without_sign_off(without_lead_in(words)) }
