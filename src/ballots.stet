@@ -19,6 +19,8 @@ pub type Request =
 // Why a post couldn't be counted.
 pub type Doubt =
   | ambiguous(List<Text>)  // These choices or members all fit.
+  | not_understood
+  | unknown_member
   | no_vote_to_copy(Member)
   | not_their_vote(Choice)
   | conflicting

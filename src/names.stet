@@ -19,17 +19,23 @@ pub fn Names.add(edit self, name: Str, spelling: Str) {
 // Every choice that the phrase could stand for. A name or nickname that's written out in full beats
 // an abbreviation, or "Chester" could never be chosen over "Chester Zoo".
 pub fn Names.choices_for(self, phrase: [Text]) -> List<Text> {
-  exact = @exactly(phrase)
+  in_full = @in_full(phrase)
   core = words.core(phrase)
-  if not exact.is_empty() or core.is_empty() { return exact }
-
-  in_full = @names_where(spelling => spelling.core == core)
   if not in_full.is_empty() or not core.any(is_telling) { return in_full }
 
   @names_where(spelling => spelling.is_shortened_to(core))
 }
 
-// The same for members. The phrase is known to be a name, so Will and May aren't common words here.
+// The choices whose name or nickname is the phrase, apart from any lead-in and sign-off.
+pub fn Names.in_full(self, phrase: [Text]) -> List<Text> {
+  exact = @exactly(phrase)
+  core = words.core(phrase)
+  if not exact.is_empty() or core.is_empty() { return exact }
+
+  @names_where(spelling => spelling.core == core)
+}
+
+// Like `choices_for`. The phrase is known to be a name, so Will and May aren't common words here.
 pub fn Names.members_for(self, phrase: [Text]) -> List<Text> {
   exact = @exactly(phrase)
   name = words.without_sign_off(phrase)
@@ -37,6 +43,10 @@ pub fn Names.members_for(self, phrase: [Text]) -> List<Text> {
 
   in_full = @exactly(name)
   if not in_full.is_empty() { return in_full }
+
+  // "Ann" is Ann Lee, even if there's an Anne Roy.
+  by_words = @names_where(spelling => name.all(word => spelling.words.has(word)))
+  if not by_words.is_empty() { return by_words }
 
   @names_where(spelling => spelling.is_shortened_to(name))
 }

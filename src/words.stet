@@ -25,17 +25,17 @@ fn is_within_word(c: Char) -> Bool {
 // What may come before and after a name without changing what's meant, as in "I vote for the zoo
 // please". Neither has a word that could turn a vote around, such as "not" or "against".
 const lead_ins = Set.of(split("""
-  a actually am be change changing choice choose definitely down for go going i id ill im is it
+  a actually am and be change changing choice choose definitely down for go going i id ill im is it
   its lets like make me my new now ok okay pick please put so switch switching that the to vote
   votes voting well will with would yes
   """))
 const sign_offs = Set.of(split("""
-  again definitely for gets instead is it me my now please thanks then too vote
+  again and definitely for gets instead is it me my now please thanks then too vote
   """))
 
 // Members put these in bold for emphasis, so "not" mustn't pass for Nottingham.
 const everyday = Set.of(split("""
-  against all an and any anything are at bad but by can cant did do does dont ever everyone from
+  against all an any anything are at bad but by can cant did do does dont ever everyone from
   had has have her here him his how if in may maybe more most much must need never no none not of
   off on one only or our out over really she should that them there they this up us very was we
   what when who why wont yet you your

@@ -1,0 +1,98 @@
+// Reads a bold phrase as what it asks for.
+import ./ballots { Member, Request }
+import ./names { Names }
+import ./words
+
+// The names that a post can use.
+pub data Context { choices: read Names, members: read Names, author: read Member }
+
+const withdrawals: List<List<Text>> = [
+  "unvote", "un vote", "unvoting", "withdraw", "withdrawing", "withdrawn", "retract", "abstain",
+  "abstaining", "cancel my vote", "remove my vote", "count me out",
+].map(phrase => words.split(phrase))
+
+// These make a phrase a question or a refusal, though they aren't words.
+const doubting_marks: List<Text> = ["?", "👎", "❌", "🚫", "⛔", "✖", "✗"]
+
+// Returns nothing for bold that's only emphasis.
+pub fn requests(phrase: Str, context: Context) -> List<Request> {
+  all = words.split(phrase.trim().trim_prefix("+1 "))
+  found = read_words(all, context)
+
+  // A mark that's part of the choice's own name, as in "Whodunnit? Night", is no sign of doubt.
+  name = if found is [:choose(choice)] { choice[..] } else { "" }
+  is_doubting = doubting_marks.any(mark => phrase.count(mark) > name.count(mark))
+  if is_doubting and not found.is_empty() { [:unclear(:not_understood)] } else { found }
+}
+
+fn read_words(all: [Text], context: Context) -> List<Request> {
+  // A choice may be called "Same as last year".
+  if not context.choices.in_full(all).is_empty() { return [choose(all, context)] }
+
+  if after_withdrawal(all) is some(rest) {
+    // "Unvote Zoo, vote Lyme" asks for two things, but "withdraw my vote for Zoo" only for one.
+    at = second_vote(rest) else return [withdraw(rest, context)]
+    return [withdraw(rest[..at], context), choose(rest[at..], context)]
+  }
+
+  if find_same_as(all) is some(at) {
+    copying = same_as(all[at + 2..], context)
+    if words.without_lead_in(all[..at]).is_empty() { return [copying] }
+    return [choose(all[..at], context), copying]  // As in "Zoo, same as Ann".
+  }
+
+  request = choose(all, context)
+  if request == :unclear(:not_understood) and not looks_like_vote(all, context) { return [] }
+  [request]
+}
+
+// A bare "My vote:" doesn't, since the choice may follow in bold of its own.
+fn looks_like_vote(all: [Text], context: Context) -> Bool {
+  has_vote_word = all.any(word => word is "vote" | "voting" | "unvote")
+  (has_vote_word and not words.core(all).is_empty()) or context.choices.is_mentioned_in(all)
+}
+
+fn after_withdrawal(all: [Text]) -> [Text]? {
+  rest = words.without_lead_in(all)
+  opening = try withdrawals.first_where(phrase => rest.first_items(phrase.size) == phrase)
+  rest[opening.size..]
+}
+
+fn second_vote(rest: [Text]) -> Int? {
+  at = try rest.find_last_where(word => word == "vote")
+  is_noun = at > 0 and rest[at - 1] is "my" | "the"
+  if is_noun or words.core(rest[at..]).is_empty() { none } else { at }
+}
+
+fn find_same_as(all: [Text]) -> Int? {
+  for at in 1..all.size {
+    if all[at - 1] == "same" and all[at] == "as" { return at - 1 }
+  }
+
+  none
+}
+
+fn choose(name: [Text], context: Context) -> Request {
+  match context.choices.choices_for(name) {
+    [] => :unclear(:not_understood)
+    [choice] => :choose(choice)
+    several => :unclear(:ambiguous(several))
+  }
+}
+
+fn withdraw(name: [Text], context: Context) -> Request {
+  if words.core(name).is_empty() { return :withdraw(none) }
+  match choose(name, context) {
+    :choose(choice) => :withdraw(choice)
+    unclear => unclear
+  }
+}
+
+// When one Dave writes "same as Dave", he means the other.
+fn same_as(name: [Text], context: Context) -> Request {
+  match context.members.members_for(name).filter(member => member != context.author) {
+    [] => :unclear(:unknown_member)
+    [member] => :same_as(member)
+    several => :unclear(:ambiguous(several))
+  }
+}

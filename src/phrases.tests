@@ -1,0 +1,62 @@
+fn named(all: [Str]) -> Names {
+  var names = Names.new()
+  for name in all { names.add(name, name) }
+  names
+}
+
+// What the phrase asks for, when Dave Smith writes it.
+fn asked(phrase: Str) -> List<Request> {
+  choices = named(["Zoo", "Lyme Park", "Tatton Park", "Same as last year", "Whodunnit?"])
+  members = named(["Ann Lee", "Anne Roy", "Dave Jones", "Dave Smith"])
+  author: Member = "Dave Smith"
+  requests(phrase, Context { choices, members, author })
+}
+
+test "a vote is a choice, with or without a lead-in" {
+  phrase = each("Zoo", "VOTE: zoo", "+1 for the zoo!", "Changing my vote to Zoo", "zoo it is 🐘")
+  expect asked(phrase) == [:choose("Zoo")]
+}
+
+test "a choice's own name comes before any other reading" {
+  expect asked("vote: same as last year") == [:choose("Same as last year")]
+  expect asked("Whodunnit?") == [:choose("Whodunnit?")]
+}
+
+test "a question, a refusal or a vote for something unknown is unclear" {
+  phrase = each(
+    "Zoo?",
+    "not the zoo",
+    "-1 zoo",
+    "Zoo 👎",
+    "zoo or lyme",
+    "vote Blackpool",
+    "unvote?",
+    "from Zoo to Lyme",
+    "withdraw cash",
+    "I won't unvote",
+  )
+  expect asked(phrase) == [:unclear(:not_understood)]
+}
+
+test "emphasis asks for nothing" {
+  expect asked(each("really", "not", "My vote:", "bring a coat", "cancel", "why?", "!!")).is_empty()
+}
+
+test "withdrawals" {
+  expect asked(each("Unvote", "I withdraw my vote", "count me out, thanks")) == [:withdraw(none)]
+  expect asked(each("unvote zoo", "withdraw my vote for the zoo")) == [:withdraw("Zoo")]
+  expect asked("unvote\nvote: Lyme") == [:withdraw(none), :choose("Lyme Park")]
+  expect asked("Unvote zoo, vote Lyme") == [:withdraw("Zoo"), :choose("Lyme Park")]
+  expect asked("Withdraw my vote and vote Lyme") == [:withdraw(none), :choose("Lyme Park")]
+}
+
+test asked {
+  "park"                       => [:unclear(:ambiguous(["Lyme Park", "Tatton Park"]))]
+  "I'll vote the same as @Lee" => [:same_as("Ann Lee")]
+  "same as Dave"               => [:same_as("Dave Jones")]
+  "same as Ann"                => [:same_as("Ann Lee")]
+  "same as Zed"                => [:unclear(:unknown_member)]
+  "same as Dave Smith"         => [:unclear(:unknown_member)]
+  "Zoo, same as Anne"          => [:choose("Zoo"), :same_as("Anne Roy")]
+  "not the same as Anne"       => [:unclear(:not_understood), :same_as("Anne Roy")]
+}
