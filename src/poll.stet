@@ -1,0 +1,82 @@
+// Reads the organiser's file: the title, the deadline, the choices and the members' nicknames.
+import unicode
+import ./input { Mistake }
+import ./words
+
+pub data Named { name: Text, nicknames: List<Text> }
+
+pub data Poll { title: Text, deadline: Moment, choices: List<Named>, members: List<Named> }
+
+pub fn parse(file: [u8]) -> Poll {
+  var title: Text? = none, deadline: Moment? = none, choices = Listing {}, members = Listing {}
+  for index, text in input.lines(file) {
+    line = index + 1
+    if text.is_blank() or text.trim_start().starts_with("#") { continue }
+    (key, rest) = text.cut(':')
+    value = unicode.trim(rest else "")
+    match key.trim().lower_ascii() {
+      "title" if title is not none => fail Mistake { line, message: "there's already a title" }
+      "title" if value.is_empty() => fail Mistake { line, message: "the title is blank" }
+      "title" => title = value
+      "deadline" if deadline is not none => fail Mistake {
+        line,
+        message: "there's already a deadline",
+      }
+      "deadline" => deadline = parse_deadline(value, line)
+      "choice" => choices.add(value, line, choice_key)
+      "member" => members.add(value, line, account_key)
+      else => fail Mistake { line, message: "expected title:, deadline:, choice: or member:" }
+    }
+  }
+
+  if choices.all.is_empty() {
+    fail Mistake { line: none, message: "the poll has no choices" }
+  }
+
+  Poll {
+    title: title else "Vote count",
+    deadline: deadline else fail Mistake { line: none, message: "the poll has no deadline" },
+    choices: choices.all,
+    members: members.all,
+  }
+}
+
+fn parse_deadline(text: Str, line: Int) -> Moment {
+  input.parse_time(text)
+    else fail Mistake { line, message: "expected a date and time such as {input.time_example}" }
+}
+
+// Two authors are one member if their names differ only in case or spacing. Punctuation counts,
+// since "dave_m" and "Dave M" can be different accounts.
+pub fn account_key(name: Str) -> Text { unicode.words(unicode.name_key(name)).join(" ") }
+
+// Choices that only differ in punctuation couldn't be told apart in a vote.
+fn choice_key(name: Str) -> Text { words.split(name).join(" ") }
+
+type Listing { all: List<Named> = [], owners: Map<Text, Text> = Map() }
+
+// Adds "Name" or "Name = nickname, nickname". No spelling can belong to two entries.
+fn Listing.add(edit self, entry: Str, line: Int, key_of: fn(Str) -> Text) {
+  (before, after) = entry.cut('=')
+  name = unicode.trim(before)
+  nicknames: List<Text> = if after is some(list) {
+    list.split(',').map(each => copy unicode.trim(each))
+  } else {
+    []
+  }
+
+  spellings = [copy name] + nicknames
+  for spelling in spellings {
+    key = key_of(spelling)
+    if key.is_empty() {
+      fail Mistake { line, message: "a name or nickname has no letters or digits" }
+    }
+
+    if @owners.get(key) is some(owner) {
+      fail Mistake { line, message: "\"{spelling}\" already stands for {owner}" }
+    }
+  }
+
+  for spelling in spellings { @owners[key_of(spelling)] = name }
+  @all.push(Named { name, nicknames })
+}

@@ -1,0 +1,36 @@
+const start = "deadline: 2027-03-12 20:00\nchoice: Chester Zoo = animals\n"
+
+fn mistake_in(file: [u8]) -> Text {
+  _ = parse(file) catch e { return "{e.line else 0}: {e.message}" }
+  "none"
+}
+
+test "a poll has a title, a deadline, choices and members" {
+  poll = parse("\u{feff}# Spring\r\nTitle: March: out\r\n\r\n{start}member: Margaret = Mags, Peg")
+  expect poll.title == "March: out"
+  expect "{poll.deadline}" == "2027-03-12T20:00:00.000Z"
+  expect poll.choices == [Named { name: "Chester Zoo", nicknames: ["animals"] }]
+  expect poll.members == [Named { name: "Margaret", nicknames: ["Mags", "Peg"] }]
+}
+
+test "a mistake is reported with its line" {
+  expect mistake_in(start) == "none"
+  expect mistake_in("choice: Zoo") == "0: the poll has no deadline"
+  expect mistake_in("deadline: 2027-03-12 20:00") == "0: the poll has no choices"
+  expect mistake_in("deadline: {each("2027-02-29 20:00", "2027-03-12", "2027-03-12 8:00pm")}")
+    == "1: expected a date and time such as 2027-03-12 20:00"
+  expect mistake_in("{start}deadline: 2027-03-13 20:00") == "3: there's already a deadline"
+  expect mistake_in("title: a\ntitle: b") == "2: there's already a title"
+  expect mistake_in("title:") == "1: the title is blank"
+  expect mistake_in("{start}option: Lyme") == "3: expected title:, deadline:, choice: or member:"
+  expect mistake_in("{start}choice: Lyme = ?") == "3: a name or nickname has no letters or digits"
+  expect mistake_in(['\n', 0xa3]) == "2: this isn't UTF-8 text"
+}
+
+test "no spelling stands for two choices or two members" {
+  expect mistake_in("{start}choice: chester zoo!")
+    == `3: "chester zoo!" already stands for Chester Zoo`
+  expect mistake_in("{start}choice: Farm = Animals")
+    == `3: "Animals" already stands for Chester Zoo`
+  expect mistake_in("{start}member: Ann\nmember: Anne = ANN") == `4: "ANN" already stands for Ann`
+}
