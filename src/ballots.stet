@@ -24,6 +24,7 @@ pub type Doubt =
   | no_vote_to_copy(Member)
   | not_their_vote(Choice)
   | conflicting
+  | broken_tags
 
 pub type Outcome = nothing | late | voted(Vote) | withdrew | unclear(Doubt)
 
@@ -36,6 +37,8 @@ pub fn Ballots.new(deadline: Moment) -> Ballots {
 
   Ballots { deadline, live: Map() }
 }
+
+pub fn Ballots.is_in_time(self, post: Heading) -> Bool { post.posted <= @deadline }
 
 pub fn Ballots.choice_of(self, member: Member) -> Choice? { @live.get(member)?.choice }
 
@@ -95,7 +98,7 @@ pub fn Ballots.cast(edit self, post: Heading, requests: [Request]) -> Outcome {
   }
 
   if requests.is_empty() { return :nothing }
-  if post.posted > @deadline { return :late }
+  if not @is_in_time(post) { return :late }
 
   outcome = @decide(post, requests)
   match outcome {

@@ -5,6 +5,8 @@ import ./words
 
 pub data Named { name: Text, nicknames: List<Text> }
 
+pub fn Named.spellings(self) -> List<Text> { [@name] + @nicknames }
+
 pub data Poll { title: Text, deadline: Moment, choices: List<Named>, members: List<Named> }
 
 pub fn parse(file: [u8]) -> Poll {
@@ -65,8 +67,8 @@ fn Listing.add(edit self, entry: Str, line: Int, key_of: fn(Str) -> Text) {
     []
   }
 
-  spellings = [copy name] + nicknames
-  for spelling in spellings {
+  named = Named { name, nicknames }
+  for spelling in named.spellings() {
     key = key_of(spelling)
     if key.is_empty() {
       fail Mistake { line, message: "a name or nickname has no letters or digits" }
@@ -77,6 +79,6 @@ fn Listing.add(edit self, entry: Str, line: Int, key_of: fn(Str) -> Text) {
     }
   }
 
-  for spelling in spellings { @owners[key_of(spelling)] = name }
-  @all.push(Named { name, nicknames })
+  for spelling in named.spellings() { @owners[key_of(spelling)] = name }
+  @all.push(named)
 }

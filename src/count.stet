@@ -1,0 +1,111 @@
+// Goes through the thread a post at a time, and keeps all that the tally has to mention.
+import ./ballots { Ballots, Choice, Doubt, Heading, Member, Request, Vote }
+import ./bold
+import ./names { Names }
+import ./phrases { Context }
+import ./poll { Named, Poll, account_key }
+import ./thread { Post }
+
+pub data Unclear { post: Heading, phrases: List<Text>, doubt: Doubt }
+pub data Emphasis { post: Int, phrase: Text }
+
+pub data Count {
+  ballots: Ballots,
+  last_post: Int? = none,                 // the last one that was in time
+  withdrawals: Map<Member, Int> = Map(),  // the post, for those who haven't voted since
+  unclear: List<Unclear> = [],
+  late: List<Heading> = [],       // only the posts that tried to vote or withdraw
+  emphasis: List<Emphasis> = [],  // in case one of these was meant as a vote
+}
+
+pub fn count(poll: Poll, posts: [Post]) -> Count {
+  choices = names_of(poll.choices)
+  var roll = Roll.new(poll.members), so_far = Count { ballots: Ballots.new(poll.deadline) }
+  for post in posts {
+    author = roll.admit(post.heading.author)
+    context = Context { choices, members: roll.names, author }
+    so_far.add(Heading { ..post.heading, author }, read_post(post.text, context))
+  }
+
+  so_far
+}
+
+// A post's bold phrases, divided by whether they ask for anything.
+data Reading { requests: List<Request> = [], phrases: List<Text> = [], emphasis: List<Text> = [] }
+
+fn read_post(text: Str, context: Context) -> Reading {
+  found = bold.find(text)
+  if found.is_broken { return Reading { requests: [:unclear(:broken_tags)] } }
+
+  var reading = Reading {}
+  for phrase in found.phrases {
+    requests = phrases.requests(phrase, context)
+    if requests.is_empty() { reading.emphasis.push(phrase) } else { reading.phrases.push(phrase) }
+    reading.requests.append(requests)
+  }
+
+  reading
+}
+
+fn Count.add(edit self, post: Heading, reading: Reading) {
+  match @ballots.cast(post, reading.requests) {
+    :nothing => {}
+    :late => @late.push(post)
+    :voted(_) => _ = @withdrawals.swap_remove(post.author)
+    :withdrew => @withdrawals[post.author] = post.number
+    :unclear(doubt) => @unclear.push(Unclear { post, phrases: reading.phrases, doubt })
+  }
+
+  if @ballots.is_in_time(post) {
+    @last_post = post.number
+    for phrase in reading.emphasis { @emphasis.push(Emphasis { post: post.number, phrase }) }
+  }
+}
+
+fn names_of(listed: [Named]) -> Names {
+  var all = Names.new()
+  for named in listed {
+    for spelling in named.spellings() { all.add(named.name, spelling) }
+  }
+
+  all
+}
+
+// The members who are listed or have posted so far. Later arrivals are left out, so that a second
+// Dave can't make an earlier "same as Dave" ambiguous.
+type Roll { by_account: Map<Text, Member>, names: Names }
+
+fn Roll.new(listed: [Named]) -> Roll {
+  var by_account = Map<Text, Member>()
+  for member in listed {
+    for spelling in member.spellings() { by_account[account_key(spelling)] = member.name }
+  }
+
+  Roll { by_account, names: names_of(listed) }
+}
+
+// Returns the member who posts under this name, who is added if they're new.
+fn Roll.admit(edit self, author: Str) -> Member {
+  key = account_key(author)
+  if @by_account.get(key) is some(member) { return member }
+  @by_account[key] = author
+  @names.add(author, author)
+  author
+}
+
+pub data Standing { choice: Choice, votes: List<Vote> }
+
+// Most votes first. Choices that are level keep their order.
+pub fn standings(ballots: Ballots, choices: [Named]) -> List<Standing> {
+  claim result.size == choices.size
+  claim every named in choices {
+    any standing in result { standing.choice == named.name }
+  }
+
+  claim every standing in result { standing.votes == ballots.votes_for(standing.choice) }
+  claim every i in 1..result.size { result[i - 1].votes.size >= result[i].votes.size }
+
+  unsorted =
+    choices.map(named => Standing { choice: named.name, votes: ballots.votes_for(named.name) })
+  unsorted.sorted_by(standing => -standing.votes.size)
+}

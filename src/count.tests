@@ -1,0 +1,75 @@
+import ./poll as poll_file
+
+const poll_text = """
+  deadline: 2027-03-12 20:00
+  choice: Chester Zoo
+  choice: Lyme Park = Pemberley
+  choice: Tatton Park
+  member: Margaret = Mags
+  """
+
+// Counts posts that are given as (author, text), which are numbered from 1 and are all in time.
+fn counted(posts: [(Str, Str)]) -> Count {
+  poll = poll_file.parse(poll_text) catch _ { panic("the poll is valid") }
+  var numbered = List<Post>()
+  for index, (author, text) in posts {
+    numbered.push(Post {
+      heading: Heading { number: index + 1, author, posted: poll.deadline },
+      text,
+    })
+  }
+
+  count(poll, numbered)
+}
+
+fn Count.summary(self) -> Text {
+  @ballots.live.map((member, vote) => "{member}: {vote.choice} #{vote.post}").join(", ")
+}
+
+test "a member is the same in any case, spacing or nickname" {
+  result = counted([
+    ("mags", "[b]Zoo[/b]"),
+    ("Ann Lee", "[b]Zoo[/b]"),
+    ("MARGARET", "[b]Pemberley[/b]"),
+    ("ann  lee", "[b]same as Mags[/b]"),
+  ])
+  expect result.summary() == "Margaret: Lyme Park #3, Ann Lee: Lyme Park #4"
+}
+
+test "accounts that differ in punctuation are different members" {
+  result = counted([("dave_m", "[b]Zoo[/b]"), ("Dave M", "[b]Lyme[/b]")])
+  expect result.summary() == "dave_m: Chester Zoo #1, Dave M: Lyme Park #2"
+}
+
+test "a namesake only makes \"same as\" ambiguous once they have posted" {
+  result = counted([
+    ("Dave Jones", "[b]Zoo[/b]"),
+    ("Ann", "[b]same as Dave[/b]"),
+    ("Dave Smith", "Hello"),
+    ("Bob", "[b]same as Dave[/b]"),
+  ])
+  expect result.summary() == "Dave Jones: Chester Zoo #1, Ann: Chester Zoo #2"
+  expect result.unclear.map(each => each.doubt) == [:ambiguous(["Dave Jones", "Dave Smith"])]
+}
+
+test "unclear posts and emphasis are kept apart, and neither changes a vote" {
+  result = counted([
+    ("Ann", "[b]Zoo[/b], [b]really[/b]"),
+    ("Ann", "[b]park[/b]"),
+    ("Ann", "[b]Lyme[/b][/quote]"),
+  ])
+  expect result.summary() == "Ann: Chester Zoo #1"
+  expect result.unclear.map(each => (each.post.number, each.phrases)) == [(2, ["park"]), (3, [])]
+  expect result.emphasis == [Emphasis { post: 1, phrase: "really" }]
+}
+
+test "a withdrawal is forgotten once the member votes again" {
+  result = counted([("Ann", "[b]unvote[/b]"), ("Bob", "[b]unvote[/b]"), ("Ann", "[b]Zoo[/b]")])
+  expect result.withdrawals == Map.of_pairs([("Bob", 2)])
+}
+
+test "the standings have every choice, most votes first" {
+  ballots = counted([("Ann", "[b]Tatton[/b]")]).ballots
+  expect standings(ballots, poll_file.parse(poll_text).choices).map(standing => standing.choice)
+    == ["Tatton Park", "Chester Zoo", "Lyme Park"]
+}
