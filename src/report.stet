@@ -1,0 +1,122 @@
+// Writes the tally, in the forum's own tags.
+import printf
+import unicode
+import zone
+import ./ballots { Doubt, Vote }
+import ./count { Count, Standing, Unclear, standings }
+import ./poll { Poll }
+
+const max_excerpt_size = 60  // in the characters that a reader sees
+
+// The whole tally is a quotation, so that its bold lines don't vote once it's posted in the thread.
+pub fn tally(poll: Poll, count: Count) -> Text {
+  ranked = standings(count.ballots, poll.choices)
+  sections = [
+    introduction(poll, count),
+    ranked.map(standing_lines).join("\n"),
+    verdict(ranked),
+    section("Withdrawn", withdrawals(count)),
+    section("Unclear votes", count.unclear.map(unclear => unclear_line(unclear, count)).join("\n")),
+    section(
+      "After the deadline",
+      count.late.map(post => credit(post.author, post.number)).join(", "),
+    ),
+    section(
+      "Other bold text, not read as votes",
+      count.emphasis.map(each => "{excerpt(each.phrase)} (#{each.post})").join(", "),
+    ),
+  ]
+  body = sections.filter(text => not text.is_empty()).join("\n\n")
+  "[quote]\n{body}\n[/quote]\n"
+}
+
+fn introduction(poll: Poll, count: Count) -> Text {
+  deadline = zone.format("%A %-d %B %Y at %H:%M", poll.deadline)
+  extent = if count.last_post is some(number) {
+    "Counted up to post #{number}."
+  } else {
+    "No posts to count."
+  }
+
+  "[b]{plain(poll.title)}[/b]\nDeadline: {deadline}. {extent}"
+}
+
+fn standing_lines(standing: Standing) -> Text {
+  line = "[b]{plain(standing.choice)}: {standing.votes.size.with_noun("vote", "votes")}[/b]"
+  if standing.votes.is_empty() {
+    line
+  } else {
+    "{line} - {standing.votes.map(supporter).join(", ")}"
+  }
+}
+
+fn supporter(vote: Vote) -> Text {
+  other = vote.copied_from else return credit(vote.member, vote.post)
+  "{plain(vote.member)} (#{vote.post}, same as {plain(other)})"
+}
+
+fn verdict(ranked: [Standing]) -> Text {
+  total = ranked.sum(standing => standing.votes.size)
+  if total == 0 { return "Nobody has a live vote." }
+
+  most = ranked[0].votes.size
+  leaders = ranked.filter(standing => standing.votes.size == most).map(standing => standing.choice)
+  share = "{most} of {total.with_noun("vote", "votes")}"
+  if leaders is [leader] { return "In the lead: {plain(leader)}, with {share}." }
+  "Tied: {series(leaders, "and")}, each with {share}."
+}
+
+fn withdrawals(count: Count) -> Text {
+  in_order = count.withdrawals.entry_list().sorted_by(entry => entry.value)
+  in_order.map(entry => credit(entry.key, entry.value)).join(", ")
+}
+
+fn unclear_line(unclear: Unclear, count: Count) -> Text {
+  post = unclear.post
+  written = unclear.phrases.map(phrase => " {excerpt(phrase)}").join(",")
+  since = match (count.ballots.live.get(post.author), count.withdrawals.get(post.author)) {
+    (some(vote), _) if vote.post > post.number => "Has since voted in #{vote.post}."
+    (some(vote), _) => "The vote for {plain(vote.choice)} in #{vote.post} stands."
+    (none, some(number)) if number > post.number => "Has since withdrawn in #{number}."
+    (none, _) => "No vote is counted."
+  }
+
+  "{credit(post.author, post.number)}{written}: {reason(unclear.doubt)}. {since}"
+}
+
+fn reason(doubt: Doubt) -> Text {
+  match doubt {
+    :ambiguous(names) => "could mean {series(names, "or")}"
+    :not_understood => "doesn't plainly name one choice"
+    :unknown_member => "doesn't name another member"
+    :no_vote_to_copy(member) => "{plain(member)} had no vote to copy"
+    :not_their_vote(choice) => "had no vote for {plain(choice)} to withdraw"
+    :conflicting => "asks for different things"
+    :broken_tags => "the post's tags don't pair up"
+  }
+}
+
+fn section(title: Str, body: Str) -> Text {
+  if body.is_empty() { "" } else { "[u]{title}[/u]\n{body}" }
+}
+
+fn credit(member: Str, post: Int) -> Text { "{plain(member)} (#{post})" }
+
+// Joins two or more names, as in "A, B or C".
+fn series(names: [Text], conjunction: Str) -> Text {
+  require names.size >= 2
+
+  last = names.size - 1
+  plain("{names[..last].join(", ")} {conjunction} {names[last]}")
+}
+
+fn excerpt(phrase: Str) -> Text {
+  whole = plain(phrase)
+  start = unicode.first_graphemes(whole, max_excerpt_size)
+  if start.size < whole.size { "\"{start}…\"" } else { "\"{whole}\"" }
+}
+
+// Other people's text, on one line, with nothing that the forum or a terminal would act on.
+fn plain(text: Str) -> Text {
+  printf.replace_control_chars(unicode.words(text).join(" ")).replace("[", "(").replace("]", ")")
+}

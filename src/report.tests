@@ -1,0 +1,87 @@
+import ./bold
+import ./poll as poll_file
+import ./thread
+
+const poll_text = "deadline: 2027-03-12 20:00\nchoice: Zoo\nchoice: Lyme Park\nchoice: Tatton Park"
+
+// The tally for posts that are given as (author, text), and are all in time.
+fn tally_of(posts: [(Str, Str)]) -> Text {
+  poll = poll_file.parse(poll_text)
+  var numbered = List<thread.Post>()
+  for index, (author, text) in posts {
+    heading = ballots.Heading { number: index + 1, author, posted: poll.deadline }
+    numbered.push(thread.Post { heading, text })
+  }
+
+  tally(poll, count.count(poll, numbered))
+}
+
+test "an empty thread" {
+  expect tally_of([]) == """
+    [quote]
+    [b]Vote count[/b]
+    Deadline: Friday 12 March 2027 at 20:00. No posts to count.
+
+    [b]Zoo: 0 votes[/b]
+    [b]Lyme Park: 0 votes[/b]
+    [b]Tatton Park: 0 votes[/b]
+
+    Nobody has a live vote.
+    [/quote]
+
+    """
+}
+
+test "a tie has no leader" {
+  expect tally_of([("Ann", "[b]Tatton[/b]"), ("Bob", "[b]Zoo[/b]")])
+    .lines()
+    .has("Tied: Zoo and Tatton Park, each with 1 of 2 votes.")
+}
+
+test "an unclear vote says why, and what is counted in its place" {
+  lines = tally_of([
+    ("Ann", "[b]Zoo[/b] or [b]Lyme[/b]"),
+    ("Bob", "[b]same as Ann[/b]"),
+    ("Cat", "[b]same as Zed[/b]"),
+    ("Ann", "[b]Zoo[/b]"),
+    ("Ann", "[b]unvote Lyme[/b]"),
+    ("Bob", "[b]unvote[/b]"),
+    ("Bob", "[b]Lyme"),
+  ]).lines()
+  expect lines.last_items(6) == [
+    `Ann (#1) "Zoo", "Lyme": asks for different things. Has since voted in #4.`,
+    `Bob (#2) "same as Ann": Ann had no vote to copy. Has since withdrawn in #6.`,
+    `Cat (#3) "same as Zed": doesn't name another member. No vote is counted.`,
+    `Ann (#5) "unvote Lyme": had no vote for Lyme Park to withdraw. The vote for Zoo in #4 stands.`,
+    `Bob (#7): the post's tags don't pair up. No vote is counted.`,
+    "[/quote]",
+  ]
+}
+
+test excerpt {
+  "a\n  [img]\u{1b}" => "\"a (img)\u{fffd}\""
+  "é".repeat(60)     => "\"{"é".repeat(60)}\""
+  "é".repeat(61)     => "\"{"é".repeat(60)}…\""
+}
+
+table Scrap   | text: Str {
+  end_quote   | "[/quote]"
+  quote       | "[quote]"
+  bold        | "[b]"
+  end_bold    | "[/b]"
+  left        | "["
+  rest_of_tag | "/quote]"
+  zoo         | "Zoo"
+  same_as     | "[b]same as Zoo[/b]"
+  vote        | "[b]Zoo[/b]"
+}
+
+fn joined(scraps: [Scrap]) -> Text { scraps.map(scrap => scrap.text).join("") }
+
+test "a posted tally has no bold of its own, whatever members write or call themselves" (
+  posts: List<(List<Scrap>, List<Scrap>)>,
+) {
+  texts = posts.map(((author, text)) => (joined(author), joined(text)))
+  posted = tally_of(texts.map(((author, text)) => (author[..], text[..])))
+  expect bold.find(posted) == bold.Bold { phrases: [], is_broken: false }
+}
