@@ -1,0 +1,41 @@
+#!/bin/sh
+# Runs the built program on a thread far longer than a club's, and on posts meant to slow it down.
+set -eu
+
+expect_line() {
+  grep -qF -- "$1" tally || { echo "expected '$1' in: $(cut -c 1-200 tally | head -20)"; exit 1; }
+}
+
+printf 'deadline: 2027-03-12 20:00\nchoice: Chester Zoo\nchoice: Lyme Park\n' > poll
+
+# 1,000 members post 100 times each. Every fourth one copies member 1, who stays with the zoo.
+awk 'BEGIN {
+  for (post = 1; post <= 100000; post++) {
+    member = (post - 1) % 1000 + 1
+    vote = member % 4 == 0 ? "same as Member 1" : post > 99001 ? "lyme" : "zoo"
+    printf "#%d Member %d, 2027-03-01 09:00\n", post, member
+    printf "  [quote=Ann][b]Lyme[/b][/quote] Well, [s][b]unvote[/b][/s] [b]%s[/b]\n", vote
+  }
+}' > thread
+"$PROGRAM" poll thread > tally
+expect_line '[b]Lyme Park: 749 votes[/b]'
+expect_line '[b]Chester Zoo: 251 votes[/b]'
+
+# Each post repeats one thing 200,000 times, and ends in a vote.
+awk 'function post(before, repeated, after,   i) {
+  number++
+  printf "#%d Member %d, 2027-03-01 09:00\n  %s", number, number, before
+  for (i = 0; i < 200000; i++) printf "%s", repeated
+  printf "%s\n", after
+}
+BEGIN {
+  post("", "[", "[b]zoo[/b]")
+  post("", "[color=", " [b]zoo[/b]")
+  post("", "[b]zoo[/b]", "")
+  post("[b]", "vote ", "zoo[/b]")
+  post("", "[quote]", "[b]lyme[/b]")
+  post("[b]not ", "so ", "lyme[/b]")
+}' > thread
+"$PROGRAM" poll < thread > tally
+expect_line '[b]Chester Zoo: 4 votes[/b]'
+expect_line '[b]Lyme Park: 0 votes[/b]'
