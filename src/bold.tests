@@ -33,3 +33,47 @@ test "tags that leave doubt about a vote are broken" {
   expect found("[s]Lyme [b]Zoo[/b]") == "broken"
   expect found("Ann said [b]Zoo[/b][/quote] Not me") == "broken"
 }
+
+// A post whose tags all pair up, as a tree.
+type Markup = word(u8) | tagged(Tag, List<Markup>)
+
+fn written(parts: [Markup]) -> Text {
+  parts
+    .map(part => match part {
+      :word(number) => " w{number} "
+      :tagged(tag, inner) => {
+        name = match tag {
+          :bold => "b"
+          :quote => "quote"
+          :strike => "s"
+          :code => "code"
+        }
+
+        "[{name}]{written(inner)}[/{name}]"
+      }
+    })
+    .join("")
+}
+
+fn bold_words(parts: [Markup], is_bold: Bool) -> List<Text> {
+  var all = List<Text>()
+  for part in parts {
+    match part {
+      :word(number) => if is_bold { all.push("w{number}") }
+      :tagged(:bold, inner) => all.append(bold_words(inner, true))
+      :tagged(_, _) => {}
+    }
+  }
+
+  all
+}
+
+test "a well-formed post gives all of its own bold words, and no others" (
+  parts: List<Markup>,
+  is_bold: Bool,
+) {
+  post = written(parts)
+  bold = find(if is_bold { "[b]{post}[/b]" } else { post })
+  expect not bold.is_broken
+  expect bold.phrases.join(" ").words().list().join(" ") == bold_words(parts, is_bold).join(" ")
+}
