@@ -29,10 +29,11 @@ pub fn Names.choices_for(self, phrase: [Text]) -> List<Text> {
 // The choices whose name or nickname is the phrase, apart from any lead-in and sign-off.
 pub fn Names.in_full(self, phrase: [Text]) -> List<Text> {
   exact = @exactly(phrase)
-  core = words.core(phrase)
-  if not exact.is_empty() or core.is_empty() { return exact }
+  if not exact.is_empty() { return exact }
 
-  @names_where(spelling => spelling.core == core)
+  core = words.core(phrase)
+  if core.any(is_telling) { return @names_where(spelling => spelling.core == core) }
+  @names_where(spelling => words.is_padded(phrase, spelling.words))
 }
 
 // Like `choices_for`. The phrase is known to be a name, so Will and May aren't common words here.
@@ -51,7 +52,7 @@ pub fn Names.members_for(self, phrase: [Text]) -> List<Text> {
   @names_where(spelling => spelling.is_shortened_to(name))
 }
 
-pub fn Names.exactly(self, phrase: [Text]) -> List<Text> {
+fn Names.exactly(self, phrase: [Text]) -> List<Text> {
   if phrase.is_empty() { return [] }
   @names_where(spelling => spelling.words == phrase)
 }

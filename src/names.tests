@@ -60,6 +60,14 @@ test "everyday words, scraps and negations stand for nothing" {
   expect meaning(phrase) == ""
 }
 
+test "a name that's made of common words has to be written whole" {
+  var names = Names.new()
+  for name in ["Go Out", "Yes"] { names.add(name, name) }
+  expect names.choices_for(words.split("I vote go out, please")) == ["Go Out"]
+  expect names.choices_for(words.split("vote: yes")) == ["Yes"]
+  expect names.choices_for(words.split(each("I'm out", "out", "vote"))).is_empty()
+}
+
 test "a phrase may mention a name without standing for it" {
   expect outings().is_mentioned_in(words.split("anything but the zoo"))
   expect not outings().is_mentioned_in(words.split("do not be late"))
@@ -75,11 +83,12 @@ fn who(phrase: Str) -> Text {
 }
 
 test who {
-  "Will"          => "Will Hart"
-  "Jo"            => "Jo Herbert"
-  "Dave S please" => "Dave Smith"
-  "DJ"            => "Dave Jones"
-  "Dave"          => "Dave Jones|Dave Smith"
-  "Will Jones"    => ""
-  "her"           => ""
+  "Will"           => "Will Hart"
+  "Jo"             => "Jo Herbert"
+  "Dave S please"  => "Dave Smith"
+  "Jo Herbert too" => "Jo Herbert"
+  "DJ"             => "Dave Jones"
+  "Dave"           => "Dave Jones|Dave Smith"
+  "Will Jones"     => ""
+  "her"            => ""
 }

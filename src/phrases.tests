@@ -13,7 +13,15 @@ fn asked(phrase: Str) -> List<Request> {
 }
 
 test "a vote is a choice, with or without a lead-in" {
-  phrase = each("Zoo", "VOTE: zoo", "+1 for the zoo!", "Changing my vote to Zoo", "zoo it is 🐘")
+  phrase = each(
+    "Zoo",
+    "VOTE: zoo",
+    "My vote goes to the zoo",
+    "Sorry, I prefer the zoo",
+    "+1 for the zoo!",
+    "Changing my vote to Zoo",
+    "zoo it is 🐘",
+  )
   expect asked(phrase) == [:choose("Zoo")]
 }
 

@@ -25,9 +25,9 @@ fn is_within_word(c: Char) -> Bool {
 // What may come before and after a name without changing what's meant, as in "I vote for the zoo
 // please". Neither has a word that could turn a vote around, such as "not" or "against".
 const lead_ins = Set.of(split("""
-  a actually am and be change changing choice choose definitely down for go going i id ill im is it
-  its lets like make me my new now ok okay pick please put so switch switching that the to vote
-  votes voting well will with would yes
+  a actually am and be change changing choice choose definitely down for go goes going i id ill im
+  is it its lets like make me my new now ok okay pick please prefer put so sorry switch switching
+  that the to vote voted votes voting well will with would yes
   """))
 const sign_offs = Set.of(split("""
   again and definitely for gets instead is it me my now please thanks then too vote
@@ -55,3 +55,16 @@ pub fn without_sign_off(words: [Text]) -> [Text] {
 }
 
 pub fn core(words: [Text]) -> [Text] { without_sign_off(without_lead_in(words)) }
+
+// Whether the phrase is the whole name with only a lead-in and a sign-off around it. Unlike
+// comparing cores, this works for a name that's made of common words, such as "Go Out".
+pub fn is_padded(phrase: [Text], name: [Text]) -> Bool {
+  latest_start = phrase.size - without_lead_in(phrase).size
+  earliest_end = without_sign_off(phrase).size
+  for start in 0..=latest_start {
+    end = start + name.size
+    if earliest_end <= end <= phrase.size and phrase[start..end] == name { return true }
+  }
+
+  false
+}
