@@ -15,3 +15,19 @@ SPEC.md is a short brief. These are the decisions that the owner is most likely 
 4. "Same as" gives me the other member's choice at that moment. Nothing that anyone else posts later changes my vote.
 5. My latest clear vote or withdrawal up to the deadline is the one that counts, and nothing after the deadline does.
 6. Posting the tally in the thread never casts a vote.
+
+## Other rules
+- Posts take effect in the order of their numbers, and each is judged late or not by its own time. Times have no zone, so a deadline shouldn't fall in the hour that repeats when the clocks go back.
+- An edited post counts as it now reads, at the time in its heading.
+- Authors are one member if their names differ only in case or spacing, or if the poll lists one as a nickname of the other. No name or nickname can be listed for two members, or for two choices.
+- In a vote, case, accents and punctuation are ignored, and "&" is "and". A question mark, a thumbs-down or a cross makes it unclear.
+- A name or nickname in full beats an abbreviation. An abbreviation needs a whole word, the first three letters of one, or the initials. A common word such as "not" or "can" never abbreviates a choice. Misspellings aren't guessed at.
+- Only set words may surround a choice, such as "I vote for" and "please" (src/words.stet). With any others, bold text that mentions a choice or says "vote" is unclear.
+- A post takes effect whole or not at all. It may withdraw and then vote, or give the same choice twice, as in "Zoo, same as Ann". Voting and then withdrawing is unclear.
+- A member who repeats their vote is listed with the later post.
+- A withdrawal that names a choice is unclear unless that's the member's live vote. One that names none is listed even if they had no vote.
+- "Same as" can name anyone else who is listed or has already posted. A whole word of a name beats the start of one, so "Ann" is Ann Lee before Anne Roy. It's unclear if that member has no live vote.
+- `[strong]` is bold, `[strike]` and `[del]` strike out, and `[noparse]` is code. Only tags quote, so quotation marks and a leading ">" don't. Tags such as `[i]`, `[color]` and `[spoiler]` are ignored.
+- A tag never reaches into the next post. A post is unclear if it leaves bold open, has a `[/b]` before any `[b]`, has bold after a quotation, strikeout or code that never closes, or has bold before the end of one that never opened.
+- A tie is reported and not broken. Choices that are level keep the poll's order.
+- The tally is wrapped in `[quote]`. In it, square brackets in names and excerpts become round ones, and excerpts stop at 60 characters.
