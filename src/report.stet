@@ -61,7 +61,7 @@ fn verdict(ranked: [Standing]) -> Text {
 
   most = ranked[0].votes.size
   leaders = ranked.filter(standing => standing.votes.size == most).map(standing => standing.choice)
-  share = "{most} of {total.with_noun("vote", "votes")}"
+  share = "{most.with_commas()} of {total.with_noun("vote", "votes")}"
   if leaders is [leader] { return "In the lead: {plain(leader)}, with {share}." }
   "Tied: {series(leaders, "and")}, each with {share}."
 }

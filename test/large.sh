@@ -20,6 +20,7 @@ awk 'BEGIN {
 "$PROGRAM" poll thread > tally
 expect_line '[b]Lyme Park: 749 votes[/b]'
 expect_line '[b]Chester Zoo: 251 votes[/b]'
+expect_line 'In the lead: Lyme Park, with 749 of 1,000 votes.'
 
 # Each post repeats one thing 200,000 times, and ends in a vote.
 awk 'function post(before, repeated, after,   i) {
