@@ -50,9 +50,39 @@ spec fn Ballots.asks_for(self, request: Request, choice: Choice) -> Bool {
   }
 }
 
+// What a post should do, said without `decide` and `resolve`. `live` is the votes just before it.
+
+// The choice that a request names or copies.
+pub spec fn wanted(live: SpecMap<Member, Vote>, request: Request) -> Choice? {
+  match request {
+    :choose(choice) => choice
+    :same_as(other) => live.get(other)?.choice
+    :withdraw(_) | :unclear(_) => none
+  }
+}
+
+pub spec fn can_be_met(live: SpecMap<Member, Vote>, author: Member, request: Request) -> Bool {
+  match request {
+    :choose(_) | :withdraw(none) => true
+    :same_as(other) => live.has(other)
+    :withdraw(some(choice)) => live.get(author)?.choice == choice
+    :unclear(_) => false
+  }
+}
+
+// Every request can be met, and whatever follows a vote is a vote for the same choice.
+pub spec fn is_clear(live: SpecMap<Member, Vote>, author: Member, requests: [Request]) -> Bool {
+  (every request in requests { can_be_met(live, author, request) })
+    and every i in 1..requests.size {
+      wanted(live, requests[i - 1]) is none
+        or wanted(live, requests[i]) == wanted(live, requests[i - 1])
+    }
+}
+
 // Applies all that one post asks for, or none of it.
 pub fn Ballots.cast(edit self, post: Heading, requests: [Request]) -> Outcome {
   spec before = old self
+  spec live = SpecMap.of(before.live)
   spec is_in_time = post.posted <= before.deadline
 
   claim @deadline == before.deadline
@@ -88,6 +118,24 @@ pub fn Ballots.cast(edit self, post: Heading, requests: [Request]) -> Outcome {
     }
   }
 
+  // However many things a post asks for, it takes effect just when it's clear.
+  claim (result is :unclear(_)) == (is_in_time and not is_clear(live, post.author, requests))
+  claim if is_in_time and is_clear(live, post.author, requests) and requests.last() is some(last) {
+    @choice_of(post.author) == wanted(live, last)
+  }
+
+  // A vote never goes against any choice that its post named or copied.
+  claim if result is :voted(vote) {
+    every request in requests {
+      request is :withdraw(_) or before.asks_for(request, vote.choice)
+    }
+  }
+
+  // If a vote is shown as "same as" someone, the post said so, and that was their choice.
+  claim if result is :voted(vote) and vote.copied_from is some(other) {
+    requests.has(:same_as(other)) and before.choice_of(other) == vote.choice
+  }
+
   // Nobody is given a choice that they didn't ask for, or loses a vote without withdrawing it.
   claim if result is :voted(vote) {
     any request in requests { before.asks_for(request, vote.choice) }
@@ -113,8 +161,16 @@ pub fn Ballots.cast(edit self, post: Heading, requests: [Request]) -> Outcome {
 // A post may withdraw and then vote, and may repeat its vote. Anything else after a vote conflicts
 // with it.
 fn Ballots.decide(self, post: Heading, requests: [Request]) -> Outcome {
+  spec live = SpecMap.of(@live)
+
+  claim (result is :unclear(_)) == not is_clear(live, post.author, requests)
+  claim result is :unclear(_) or settles(live, post, requests, result)
+
   var outcome = Outcome.nothing
-  for request in requests {
+  for at, request in requests {
+    invariant is_clear(live, post.author, requests[..at])
+    invariant settles(live, post, requests[..at], outcome)
+
     next = @resolve(post, request)
     if next is :unclear(_) { return next }
     if outcome is :voted(first) {
@@ -127,6 +183,27 @@ fn Ballots.decide(self, post: Heading, requests: [Request]) -> Outcome {
   }
 
   outcome
+}
+
+// The outcome is the one that these requests come to, given that they're clear.
+spec fn settles(
+  live: SpecMap<Member, Vote>,
+  post: Heading,
+  requests: [Request],
+  outcome: Outcome,
+) -> Bool {
+  last = requests.last() else return outcome is :nothing
+  match outcome {
+    :voted(vote) => vote.member == post.author
+      and vote.post == post.number
+      and wanted(live, last) == vote.choice
+      and (every request in requests {
+        request is :withdraw(_) or wanted(live, request) == vote.choice
+      })
+      and (if vote.copied_from is some(other) { requests.has(:same_as(other)) } else { true })
+    :withdrew => every request in requests { request is :withdraw(_) }
+    :nothing | :late | :unclear(_) => false
+  }
 }
 
 // What the request would do if it were the only one in its post.

@@ -57,6 +57,17 @@ test "a post that is partly unclear or contradicts itself changes nothing" {
   expect ballots.live == two_votes().live
 }
 
+test "a post may copy two members only if they agree" {
+  var ballots = two_votes()
+  expect ballots.cast(on_time(3, "Cat"), [:same_as("Ann"), :same_as("Bob")])
+    == :unclear(:conflicting)
+  expect ballots.live == two_votes().live
+
+  _ = ballots.cast(on_time(4, "Bob"), [:choose("Zoo")])
+  expect ballots.cast(on_time(5, "Cat"), [:same_as("Ann"), :same_as("Bob")])
+    == :voted(Vote { member: "Cat", choice: "Zoo", post: 5, copied_from: "Ann" })
+}
+
 test "nothing counts after the deadline" {
   var ballots = two_votes()
   post = Heading { number: 3, author: "Ann", posted: deadline + 1ms }
