@@ -46,6 +46,28 @@ test "a question, a refusal or a vote for something unknown is unclear" {
   expect asked(phrase) == [:unclear(:not_understood)]
 }
 
+const refusals: List<Text> = words.split("""
+  against anti avoid bar but can't cannot don't down drop except forget hate maybe minus nah neither
+  never no non nope nor not off oppose or out perhaps reject scrap skip unless veto without won't
+  """)
+
+test "a word of refusal or doubt never gives a vote, wherever it stands" {
+  word = refusals[each(0..refusals.size)]
+  for phrase in [
+    "{word} zoo",
+    "{word} with the zoo",
+    "I vote {word} the zoo",
+    "I {word} vote for the zoo",
+    "zoo {word}",
+    "I vote zoo, {word}, thanks",
+  ] {
+    expect asked(phrase) == [:unclear(:not_understood)]
+  }
+
+  expect asked("I vote {word} the same as Ann").first() == :unclear(:not_understood)
+  expect asked("same as Ann, {word}") == [:unclear(:unknown_member)]
+}
+
 test "emphasis asks for nothing" {
   expect asked(each("really", "not", "My vote:", "bring a coat", "cancel", "why?", "!!")).is_empty()
 }

@@ -25,9 +25,9 @@ fn is_within_word(c: Char) -> Bool {
 // What may come before and after a name without changing what's meant, as in "I vote for the zoo
 // please". Neither has a word that could turn a vote around, such as "not" or "against".
 const lead_ins = Set.of(split("""
-  a actually am and be change changing choice choose definitely down for go goes going i id ill im
-  is it its lets like make me my new now ok okay pick please prefer put so sorry switch switching
-  that the to vote voted votes voting well will with would yes
+  a actually am and be change changing choice choose definitely for go goes going i id ill im is it
+  its lets like make me my new now ok okay pick please prefer put so sorry switch switching that
+  the to vote voted votes voting well will with would yes
   """))
 const sign_offs = Set.of(split("""
   again and definitely for gets instead is it me my now please thanks then too vote
@@ -35,7 +35,7 @@ const sign_offs = Set.of(split("""
 
 // Members put these in bold for emphasis, so "not" mustn't pass for Nottingham.
 const everyday = Set.of(split("""
-  against all an any anything are at bad but by can cant did do does dont ever everyone from
+  against all an any anything are at bad but by can cant did do does dont down ever everyone from
   had has have her here him his how if in may maybe more most much must need never no none not of
   off on one only or our out over really she should that them there they this up us very was we
   what when who why wont yet you your
@@ -46,7 +46,15 @@ pub fn is_common(word: Str) -> Bool {
 }
 
 pub fn without_lead_in(words: [Text]) -> [Text] {
-  words[(words.find_where(word => not lead_ins.has(word)) else words.size)..]
+  var start = 0
+  while start < words.size and is_lead_in(words, start) { start += 1 }
+  words[start..]
+}
+
+// "Put me down" and "I'm down for" lead in to a vote, but "down with" and "vote down" refuse one.
+fn is_lead_in(words: [Text], at: Int) -> Bool {
+  if words[at] != "down" { return lead_ins.has(words[at]) }
+  (at > 0 and words[at - 1] == "me") or (at + 1 < words.size and words[at + 1] == "for")
 }
 
 pub fn without_sign_off(words: [Text]) -> [Text] {

@@ -11,3 +11,42 @@ test "the core has no lead-in or sign-off" {
   expect core(split("I vote not the zoo")).join(" ") == "not the zoo"
   expect core(split("My vote, thanks")).is_empty()
 }
+
+// Each of these is plainly a vote for the zoo.
+const ways_to_vote: List<Text> = [
+  "Actually, I am definitely going for the zoo, thanks",
+  "And my new choice is the zoo",
+  "Change my vote to the zoo instead, please",
+  "I'd like a zoo",
+  "I'll choose the zoo again",
+  "I'm changing my vote to the zoo too",
+  "I voted zoo, and it is definitely for me",
+  "It will be the zoo, then",
+  "Let's go with the zoo",
+  "My vote goes to the zoo now",
+  "OK, make that the zoo",
+  "Okay, so it's the zoo",
+  "Please put my votes down for the zoo",
+  "Put me down: zoo",
+  "Sorry, switching to the zoo",
+  "Switch me to the zoo",
+  "Voting zoo",
+  "Well, I would prefer the zoo",
+  "Yes, now I pick the zoo",
+  "Zoo gets my vote",
+]
+
+// So a word can't join either list until someone has written a real vote that needs it.
+test "the lead-ins and sign-offs are just the words that these votes use" {
+  var before = Set<Text>(), after = Set<Text>()
+  for phrase in ways_to_vote {
+    all = split(phrase)
+    expect core(all) == ["zoo"]
+    at = all.find("zoo") else panic("each names the zoo")
+    before.extend(all[..at])
+    after.extend(all[at + 1..])
+  }
+
+  expect before == lead_ins.union(Set.of(split("down")))
+  expect after == sign_offs
+}
