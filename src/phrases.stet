@@ -29,9 +29,9 @@ fn read_words(all: [Text], context: Context) -> List<Request> {
   // A choice may be called "Same as last year".
   if not context.choices.in_full(all).is_empty() { return [choose(all, context)] }
 
-  if after_withdrawal(all) is some(rest) {
+  if cut_withdrawal(all) is some((opening, rest)) {
     // "Unvote Zoo, vote Lyme" asks for two things, but "withdraw my vote for Zoo" only for one.
-    at = second_vote(rest) else return [withdraw(rest, context)]
+    at = second_vote(opening, rest) else return [withdraw(rest, context)]
     return [withdraw(rest[..at], context), choose(rest[at..], context)]
   }
 
@@ -52,16 +52,23 @@ fn looks_like_vote(all: [Text], context: Context) -> Bool {
   (has_vote_word and not words.core(all).is_empty()) or context.choices.is_mentioned_in(all)
 }
 
-fn after_withdrawal(all: [Text]) -> [Text]? {
+// The words that withdraw, and those that follow them.
+fn cut_withdrawal(all: [Text]) -> ([Text], [Text])? {
   rest = words.without_lead_in(all)
   opening = try withdrawals.first_where(phrase => rest.first_items(phrase.size) == phrase)
-  rest[opening.size..]
+  (rest[..opening.size], rest[opening.size..])
 }
 
-fn second_vote(rest: [Text]) -> Int? {
+fn second_vote(opening: [Text], rest: [Text]) -> Int? {
   at = try rest.find_last_where(word => word == "vote")
-  is_noun = at > 0 and rest[at - 1] is "my" | "the"
-  if is_noun or words.core(rest[at..]).is_empty() { none } else { at }
+  if is_old_vote(opening, rest[..at]) or words.core(rest[at..]).is_empty() { none } else { at }
+}
+
+// Whether a "vote" that follows these words is the one being withdrawn, as in "retract vote: Zoo".
+fn is_old_vote(opening: [Text], between: [Text]) -> Bool {
+  if between is [.., "my" | "the" | "that" | "a"] { return true }
+  opening is ["withdraw" | "withdrawing" | "withdrawn" | "retract"]
+    and between is [] | ["my" | "the" | "that", "new"]
 }
 
 fn find_same_as(all: [Text]) -> Int? {

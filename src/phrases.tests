@@ -80,6 +80,33 @@ test "withdrawals" {
   expect asked("Withdraw my vote and vote Lyme") == [:withdraw(none), :choose("Lyme Park")]
 }
 
+test "every way to withdraw, alone or with a choice" {
+  opening = each(
+    "unvote",
+    "un-vote",
+    "unvoting",
+    "withdraw",
+    "withdrawing",
+    "withdrawn",
+    "retract",
+    "abstain",
+    "abstaining",
+    "cancel my vote",
+    "remove my vote",
+    "count me out",
+  )
+  expect asked(opening) == [:withdraw(none)]
+  expect asked("{opening}: zoo") == [:withdraw("Zoo")]
+  expect asked("{opening}: park") == [:unclear(:ambiguous(["Lyme Park", "Tatton Park"]))]
+  expect asked("{opening} and vote Lyme") == [:withdraw(none), :choose("Lyme Park")]
+}
+
+test "withdrawing a vote for a choice never votes for it" {
+  verb = each("Withdraw", "I'm withdrawing", "Withdrawn", "Retract")
+  vote = each("vote", "my vote", "the vote", "that vote", "a vote", "my new vote")
+  expect asked("{verb} {vote} for the zoo") == [:withdraw("Zoo")]
+}
+
 test asked {
   "park"                       => [:unclear(:ambiguous(["Lyme Park", "Tatton Park"]))]
   "I'll vote the same as @Lee" => [:same_as("Ann Lee")]
