@@ -1,4 +1,5 @@
 // Reads a bold phrase as what it asks for.
+import unicode
 import ./ballots { Member, Request }
 import ./names { Names }
 import ./words
@@ -11,19 +12,31 @@ const withdrawals: List<List<Text>> = [
   "abstaining", "cancel my vote", "remove my vote", "count me out",
 ].map(phrase => words.split(phrase))
 
-// These make a phrase a question or a refusal, though they aren't words.
-const doubting_marks: List<Text> = ["?", "👎", "❌", "🚫", "⛔", "✖", "✗"]
-
 // Returns nothing for bold that's only emphasis.
 pub fn requests(phrase: Str, context: Context) -> List<Request> {
   all = words.split(phrase.trim().trim_prefix("+1 "))
   found = read_words(all, context)
 
-  // A mark that's part of the choice's own name, as in "Whodunnit? Night", is no sign of doubt.
   name = if found is [:choose(choice)] { choice[..] } else { "" }
-  is_doubting = doubting_marks.any(mark => phrase.count(mark) > name.count(mark))
-  if is_doubting and not found.is_empty() { [:unclear(:not_understood)] } else { found }
+  if not found.is_empty() and is_doubting(phrase, name) { return [:unclear(:not_understood)] }
+  found
 }
+
+// A mark that's written as part of the choice's own name, as in "Whodunnit? Night", is no sign of
+// doubt. In "Night?" it is.
+fn is_doubting(phrase: Str, name: Str) -> Bool {
+  marks = doubting_marks_in(phrase)
+  if marks == 0 { return false }
+
+  written = unicode.fold_full(phrase)
+  name_words = name.words().filter(word => written.contains(unicode.fold_full(word)))
+  marks > name_words.sum(word => doubting_marks_in(word))
+}
+
+// These make a phrase a question or a refusal, though they aren't words.
+const doubting_marks = Set.of("?？﹖¿‽⁇⁈⁉❓❔👎❌❎✖✕✗✘×☒🚫⛔".char_list())
+
+fn doubting_marks_in(text: Str) -> Int { text.chars.filter(c => doubting_marks.has(c)).size }
 
 fn read_words(all: [Text], context: Context) -> List<Request> {
   // A choice may be called "Same as last year".

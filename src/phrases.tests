@@ -6,7 +6,7 @@ fn named(all: [Str]) -> Names {
 
 // What the phrase asks for, when Dave Smith writes it.
 fn asked(phrase: Str) -> List<Request> {
-  choices = named(["Zoo", "Lyme Park", "Tatton Park", "Same as last year", "Whodunnit?"])
+  choices = named(["Zoo", "Lyme Park", "Tatton Park", "Same as last year", "Whodunnit? Night"])
   members = named(["Ann Lee", "Anne Roy", "Dave Jones", "Dave Smith"])
   author: Member = "Dave Smith"
   requests(phrase, Context { choices, members, author })
@@ -27,7 +27,24 @@ test "a vote is a choice, with or without a lead-in" {
 
 test "a choice's own name comes before any other reading" {
   expect asked("vote: same as last year") == [:choose("Same as last year")]
-  expect asked("Whodunnit?") == [:choose("Whodunnit?")]
+  expect asked(each("Whodunnit?", "vote: WHODUNNIT? night")) == [:choose("Whodunnit? Night")]
+}
+
+test "a choice's own question mark excuses no other" {
+  expect asked(each("Night?", "Whodunnit night?", "Whodunnit? Night?", "Whodunnit 👎"))
+    == [:unclear(:not_understood)]
+}
+
+test "a question mark, a thumbs-down or a cross makes any request unclear" {
+  questions = "? ？ ﹖ ¿ ‽ ⁇ ⁈ ⁉️ ❓ ❔"
+  refusing = "👎 👎🏽 ❌ ❎ ✖ ✖️ ✕ ✗ ✘ × ☒ 🚫 ⛔"
+  request = each("zoo", "unvote", "same as Ann")
+  for mark in "{questions} {refusing}".words() {
+    expect asked("{request} {mark}") == [:unclear(:not_understood)]
+    expect asked("{mark}{request}") == [:unclear(:not_understood)]
+  }
+
+  expect asked("{request} {each("!", "👍", "✓", "✅")}") == asked(request)
 }
 
 test "a question, a refusal or a vote for something unknown is unclear" {
