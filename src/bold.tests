@@ -11,7 +11,7 @@ test "bold is found amid chat" {
 }
 
 test "quoted, struck-out and code text is left out" {
-  tag = each("quote", "s", "strike", "del", "code")
+  tag = each("quote", "s", "strike", "del", "code", "noparse")
   expect found("[{tag}][b]Zoo[/b][/{tag}] [b]Lyme[/b]") == "Lyme"
   expect found("[b][{tag}]Zoo[/{tag}][/b]") == ""
   expect found("[b]Vote[{tag}]Zoo[/{tag}]Lyme[/b]") == "Vote Lyme"

@@ -8,6 +8,28 @@ test tokenize {
   "[[b]]"                    => [:text("["), :open(:bold), :text("]")]
 }
 
+test "every name for a tag opens and closes it, in either case" {
+  (name, tag) = each(
+    ("b", Tag.bold),
+    ("strong", Tag.bold),
+    ("quote", Tag.quote),
+    ("s", Tag.strike),
+    ("strike", Tag.strike),
+    ("del", Tag.strike),
+    ("code", Tag.code),
+    ("noparse", Tag.code),
+  )
+  expect tokenize("[{name}][/{name.upper_ascii()}]") == [:open(tag), :close(tag)]
+  expect tokenize("[{name}=1][/{name} ]") == [:open(tag), :close(tag)]
+}
+
+test "every decoration is dropped" {
+  names = "i em u color colour size font highlight sub sup url center centre left right spoiler"
+  for name in "{names} user mention".words() {
+    expect tokenize("[{name}]a[/{name}][{name}=1]b") == [:text("a"), :text("b")]
+  }
+}
+
 test "a quotation opens however its author is given" {
   opening = each(
     "[quote]",
@@ -15,6 +37,9 @@ test "a quotation opens however its author is given" {
     "[quote author=Ann post=3]",
     `[quote="Ann [admin]"]`,
     "[quote=Ann ",
+    "[quote:1x9f=Ann]",
+    "[quote\tname=Ann]",
+    "[quote\n  name=Ann]",
   )
   tokens = tokenize("{opening}[b]")
   expect tokens.first() == :open(:quote) and tokens.last() == :open(:bold)
