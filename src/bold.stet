@@ -103,7 +103,9 @@ fn is_broken(tokens: [Token]) -> Bool {
       }
       // With its opening tag lost, the quotation or strikeout may cover any of the bold before it.
       :close(tag) => if depths.of(tag) == 0 and has_own_bold { return true }
-      :open(_) | :text(_) => {}
+      // Bold that's already open carries on into a strikeout, and out of one.
+      :open(_) => if depths.bold > 0 { is_hiding_bold = true }
+      :text(_) => if depths.bold > 0 and not depths.is_hidden() { has_own_bold = true }
     }
 
     depths.pass(token)

@@ -34,6 +34,13 @@ test "tags that leave doubt about a vote are broken" {
   expect found("Ann said [b]Zoo[/b][/quote] Not me") == "broken"
 }
 
+test "a stray tag is just as doubtful if the bold overlaps a strikeout" {
+  expect found("[b]Zoo [s]or not[s] or Lyme[/b]") == "broken"
+  expect found("[b][s]Lyme[s] Zoo[/b]") == "broken"
+  expect found("Ann said [s][b]Lyme[/s] Zoo[/b][/quote]") == "broken"
+  expect found("[s][b]Lyme[/s][/b] Zoo[/b]") == "broken"
+}
+
 // A post whose tags all pair up, as a tree.
 type Markup = word(u8) | tagged(Tag, List<Markup>)
 
