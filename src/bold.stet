@@ -1,4 +1,6 @@
 // Finds what a post's author put in bold, leaving out what's quoted, struck out or shown as code.
+part proofs/bold
+
 import ./tags { Tag, Token, tokenize }
 
 pub data Bold {
@@ -36,12 +38,7 @@ fn Depths.pass(edit self, token: Token) {
   }
 }
 
-pub fn find(post: Str) -> Bold {
-  tokens = tokenize(post)
-  pieces = own_bold(tokens)
-  phrases = pieces.chunks_by(piece => piece.phrase).map(run => text_of(tokens, run))
-  Bold { phrases: phrases.filter(phrase => not phrase.is_blank()), is_broken: is_broken(tokens) }
-}
+pub fn find(post: Str) -> Bold { read_bold(own_tokens(tokenize(post))) }
 
 // Some stretch at the end of `before` opens the tag more often than it closes it.
 spec fn is_inside(before: [Token], tag: Tag) -> Bool {
@@ -52,28 +49,52 @@ spec fn surplus(tokens: [Token], tag: Tag) -> Int {
   tokens.count(token => token == :open(tag)) - tokens.count(token => token == :close(tag))
 }
 
-fn own_bold(tokens: [Token]) -> List<Piece> {
-  // However the tags nest, overlap or fail to close, no piece is quoted, struck out or code.
-  claim every piece in result {
-    0 <= piece.position < tokens.size
-      and not is_inside(tokens[..piece.position], :quote)
-      and not is_inside(tokens[..piece.position], :strike)
-      and not is_inside(tokens[..piece.position], :code)
+spec fn is_covered(before: [Token]) -> Bool {
+  is_inside(before, :quote) or is_inside(before, :strike) or is_inside(before, :code)
+}
+
+// Every tag, and the text that isn't quoted, struck out or code.
+pub spec fn uncovered(tokens: [Token]) -> [Token] {
+  last = tokens.last() else return []
+  before = tokens[..tokens.size - 1]
+  if last is :text(_) and is_covered(before) {
+    uncovered(before)
+  } else {
+    uncovered(before) + [last]
+  }
+}
+
+// The author's own part of the post. Nothing after this sees the rest, so it can't affect the
+// tally.
+fn own_tokens(tokens: [Token]) -> List<Token> {
+  // This holds however the tags nest, overlap or fail to close.
+  claim result == uncovered(tokens)
+
+  var own = List<Token>(), depths = Depths {}
+  for position, token in tokens {
+    invariant own == uncovered(tokens[..position])
+    invariant depths.quote == depth(tokens[..position], :quote)
+    invariant depths.strike == depth(tokens[..position], :strike)
+    invariant depths.code == depth(tokens[..position], :code)
+
+    if not (token is :text(_) and depths.is_hidden()) { own.push(token) }
+    depths.pass(token)
   }
 
+  own
+}
+
+fn read_bold(own: [Token]) -> Bold {
+  pieces = bold_pieces(own)
+  phrases = pieces.chunks_by(piece => piece.phrase).map(run => text_of(own, run))
+  Bold { phrases: phrases.filter(phrase => not phrase.is_blank()), is_broken: is_broken(own) }
+}
+
+fn bold_pieces(own: [Token]) -> List<Piece> {
   var pieces = List<Piece>(), depths = Depths {}, phrase = 0
-  for position, token in tokens {
-    invariant every start in 0..=position {
-      surplus(tokens[start..position], :quote) <= depths.quote
-        and surplus(tokens[start..position], :strike) <= depths.strike
-        and surplus(tokens[start..position], :code) <= depths.code
-    }
-
+  for position, token in own {
     if depths.bold == 0 { phrase = position }
-    if token is :text(_) and depths.bold > 0 and not depths.is_hidden() {
-      pieces.push(Piece { position, phrase })
-    }
-
+    if token is :text(_) and depths.bold > 0 { pieces.push(Piece { position, phrase }) }
     depths.pass(token)
   }
 
@@ -105,7 +126,7 @@ fn is_broken(tokens: [Token]) -> Bool {
       :close(tag) => if depths.of(tag) == 0 and has_own_bold { return true }
       // Bold that's already open carries on into a strikeout, and out of one.
       :open(_) => if depths.bold > 0 { is_hiding_bold = true }
-      :text(_) => if depths.bold > 0 and not depths.is_hidden() { has_own_bold = true }
+      :text(_) => if depths.bold > 0 { has_own_bold = true }
     }
 
     depths.pass(token)

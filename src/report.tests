@@ -85,3 +85,28 @@ test "a posted tally has no bold of its own, whatever members write or call them
   posted = tally_of(texts.map(((author, text)) => (author[..], text[..])))
   expect bold.find(posted) == bold.Bold { phrases: [], is_broken: false }
 }
+
+type Words = Text where not it.has('[') and not it.has(']')
+type Cover = quote | s | strike | del | code | noparse
+
+// The scraps leave tags open and close ones that never opened, and bold may span the cover.
+data CoveredPost { before: List<Scrap>, cover: Cover, words: Words, after: List<Scrap> }
+
+fn tally_covering(posts: [CoveredPost], words: fn(CoveredPost) -> Text) -> Text {
+  texts = posts.map(post => {
+    covered = "[{post.cover.name}]{words(post)}[/{post.cover.name}]"
+    "{joined(post.before)}{covered}{joined(post.after)}"
+  })
+
+  tally_of(texts.map(text => ("Ann", text[..])))
+}
+
+test "the words inside a quotation, a strikeout or code make no difference to the tally" (
+  posts: List<CoveredPost>,
+) {
+  without = tally_covering(posts, _ => "")
+  expect tally_covering(posts, post => post.words) == without
+  for words in ["Lyme", "not", "unvote", "?", " ", "[i]same as[/i] Ann"] {
+    expect tally_covering(posts, _ => words) == without
+  }
+}
