@@ -1,9 +1,12 @@
 // Goes through the thread a post at a time, and keeps all that the tally has to mention.
+part proofs/count
+
 import ./ballots { Ballots, Choice, Doubt, Heading, Member, Request, Vote }
 import ./bold
 import ./names { Names }
 import ./phrases { Context }
 import ./poll { Named, Poll, account_key }
+import ./tags
 import ./thread { Post }
 
 pub data Unclear { post: Heading, phrases: List<Text>, doubt: Doubt }
@@ -24,7 +27,7 @@ pub fn count(poll: Poll, posts: [Post]) -> Count {
   for post in posts {
     author = roll.admit(post.heading.author)
     context = Context { choices, members: roll.names, author }
-    so_far.add(Heading { ..post.heading, author }, read_post(post.text, context))
+    so_far.add(Heading { ..post.heading, author }, read_post(bold.find(post.text), context))
   }
 
   so_far
@@ -33,8 +36,7 @@ pub fn count(poll: Poll, posts: [Post]) -> Count {
 // A post's bold phrases, divided by whether they ask for anything.
 data Reading { requests: List<Request> = [], phrases: List<Text> = [], emphasis: List<Text> = [] }
 
-fn read_post(text: Str, context: Context) -> Reading {
-  found = bold.find(text)
+fn read_post(found: bold.Bold, context: Context) -> Reading {
   if found.is_broken { return Reading { requests: [:unclear(:broken_tags)] } }
 
   var reading = Reading {}
