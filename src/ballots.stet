@@ -79,6 +79,13 @@ pub spec fn is_clear(live: SpecMap<Member, Vote>, author: Member, requests: [Req
     }
 }
 
+// The member who is copied by the post's first vote, if that's a "same as".
+pub spec fn copied_member(requests: [Request]) -> Member? {
+  :same_as(other) =
+    try requests.first_where(request => request is not :withdraw(_)) else return none
+  other
+}
+
 // Applies all that one post asks for, or none of it.
 pub fn Ballots.cast(edit self, post: Heading, requests: [Request]) -> Outcome {
   spec before = old self
@@ -132,6 +139,7 @@ pub fn Ballots.cast(edit self, post: Heading, requests: [Request]) -> Outcome {
   }
 
   // If a vote is shown as "same as" someone, the post said so, and that was their choice.
+  claim if result is :voted(vote) { vote.copied_from == copied_member(requests) }
   claim if result is :voted(vote) and vote.copied_from is some(other) {
     requests.has(:same_as(other)) and before.choice_of(other) == vote.choice
   }
@@ -200,7 +208,7 @@ spec fn settles(
       and (every request in requests {
         request is :withdraw(_) or wanted(live, request) == vote.choice
       })
-      and (if vote.copied_from is some(other) { requests.has(:same_as(other)) } else { true })
+      and vote.copied_from == copied_member(requests)
     :withdrew => every request in requests { request is :withdraw(_) }
     :nothing | :late | :unclear(_) => false
   }

@@ -3,6 +3,7 @@ part proofs/count
 
 import ./ballots { Ballots, Choice, Doubt, Heading, Member, Request, Vote }
 import ./bold
+import ./history { Turn, votes_after }
 import ./names { Names }
 import ./phrases { Context }
 import ./poll { Named, Poll, account_key }
@@ -12,16 +13,25 @@ import ./thread { Post }
 pub data Unclear { post: Heading, phrases: List<Text>, doubt: Doubt }
 pub data Emphasis { post: Int, phrase: Text }
 
-pub data Count {
-  ballots: Ballots,
-  last_post: Int? = none,                 // the last one that was in time
-  withdrawals: Map<Member, Int> = Map(),  // the post, for those who haven't voted since
-  unclear: List<Unclear> = [],
-  late: List<Heading> = [],       // only the posts that tried to vote or withdraw
-  emphasis: List<Emphasis> = [],  // in case one of these was meant as a vote
+pub type Count {
+  pub readonly ballots: Ballots,
+  pub readonly last_post: Int? = none,                 // the last one that was in time
+  pub readonly withdrawals: Map<Member, Int> = Map(),  // the post, if they haven't voted since
+  pub readonly unclear: List<Unclear> = [],
+  pub readonly late: List<Heading> = [],  // only the posts that tried to vote or withdraw
+  pub readonly emphasis: List<Emphasis> = [],  // in case one of these was meant as a vote
+  pub readonly turns: ProofOnly<List<Turn>> = proof_only([]),  // every post so far
 }
+  claim SpecMap.of(@ballots.live) == votes_after(@ballots.deadline, @turns)
 
 pub fn count(poll: Poll, posts: [Post]) -> Count {
+  // Each post has one turn, in order, and is judged by its own time and the poll's deadline.
+  claim result.ballots.deadline == poll.deadline
+  claim result.turns.size == posts.size
+  claim every i, turn in result.turns {
+    turn.post.number == posts[i].heading.number and turn.post.posted == posts[i].heading.posted
+  }
+
   choices = names_of(poll.choices)
   var roll = Roll.new(poll.members), so_far = Count { ballots: Ballots.new(poll.deadline) }
   for post in posts {
@@ -50,6 +60,10 @@ fn read_post(found: bold.Bold, context: Context) -> Reading {
 }
 
 fn Count.add(edit self, post: Heading, reading: Reading) {
+  claim @ballots.deadline == old @ballots.deadline
+  claim @turns == old @turns + [Turn { post, requests: reading.requests }]
+
+  @turns = proof_only(@turns + [Turn { post, requests: reading.requests }])
   match @ballots.cast(post, reading.requests) {
     :nothing => {}
     :late => @late.push(post)

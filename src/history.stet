@@ -1,0 +1,79 @@
+// What a whole thread should come to, for claims to compare the count with. None of this runs.
+import ./ballots { Heading, Member, Request, Vote, copied_member, is_clear, wanted }
+
+// A post, once it has been read.
+pub spec data Turn { post: Heading, requests: List<Request> }
+
+pub type Fate = nothing | late | unclear | voted | withdrew
+
+// What becomes of a post, when these votes are live.
+pub spec fn fate_of(deadline: Moment, live: SpecMap<Member, Vote>, turn: Turn) -> Fate {
+  last = turn.requests.last() else return :nothing
+  if turn.post.posted > deadline { return :late }
+  if not is_clear(live, turn.post.author, turn.requests) { return :unclear }
+  if last is :withdraw(_) { :withdrew } else { :voted }
+}
+
+// The vote that a clear post asks for, or none if it withdraws.
+pub spec fn vote_of(live: SpecMap<Member, Vote>, turn: Turn) -> Vote? {
+  last = try turn.requests.last()
+  Vote {
+    member: turn.post.author,
+    choice: try wanted(live, last),
+    post: turn.post.number,
+    copied_from: copied_member(turn.requests),
+  }
+}
+
+pub spec fn votes_after(deadline: Moment, turns: [Turn]) -> SpecMap<Member, Vote> {
+  turn = turns.last() else return SpecMap<Member, Vote>()
+  live = votes_after(deadline, turns[..turns.size - 1])
+  if fate_of(deadline, live, turn) is not :voted | :withdrew { return live }
+  vote = vote_of(live, turn) else return live.without(turn.post.author)
+  live.with_entry(turn.post.author, vote)
+}
+
+pub spec fn fate_at(deadline: Moment, turns: [Turn], at: Int) -> Fate {
+  require 0 <= at < turns.size
+
+  fate_of(deadline, votes_after(deadline, turns[..at]), turns[at])
+}
+
+// The post is this member's, and is a clear vote or withdrawal that came in time.
+pub spec fn counts_for(deadline: Moment, turns: [Turn], at: Int, member: Member) -> Bool {
+  require 0 <= at < turns.size
+
+  turns[at].post.author == member and fate_at(deadline, turns, at) is :voted | :withdrew
+}
+
+// A member's vote stays as it is through their own unclear and late posts, and through anything
+// that others post, including a member whom they copied.
+pub proof fn vote_stands(deadline: Moment, turns: [Turn], start: Int, member: Member) {
+  require 0 <= start <= turns.size
+  require every at in start..turns.size { not counts_for(deadline, turns, at, member) }
+
+  claim votes_after(deadline, turns).get(member)
+    == votes_after(deadline, turns[..start]).get(member)
+
+  prove every end in start..turns.size + 1 {
+    votes_after(deadline, turns[..end]).get(member)
+      == votes_after(deadline, turns[..start]).get(member)
+  }
+}
+
+// A member ends with what their latest clear post asked for, given the votes of that moment.
+pub proof fn latest_post_counts(deadline: Moment, turns: [Turn], latest: Int, member: Member) {
+  require 0 <= latest < turns.size and counts_for(deadline, turns, latest, member)
+  require every at in latest + 1..turns.size { not counts_for(deadline, turns, at, member) }
+
+  claim votes_after(deadline, turns).get(member)
+    == vote_of(votes_after(deadline, turns[..latest]), turns[latest])
+
+  vote_stands(deadline, turns, latest + 1, member)
+}
+
+// The votes are what they'd be if the late posts had never been made, wherever those stand.
+pub proof fn late_posts_never_count(deadline: Moment, turns: [Turn]) {
+  claim votes_after(deadline, turns)
+    == votes_after(deadline, turns.filter(turn => turn.post.posted <= deadline))
+}
