@@ -3,7 +3,7 @@ part proofs/count
 
 import ./ballots { Ballots, Choice, Doubt, Heading, Member, Request, Vote }
 import ./bold
-import ./history { Turn, votes_after }
+import ./history { Turn, posts_with, votes_after, withdrawn_in }
 import ./names { Names }
 import ./phrases { Context }
 import ./poll { Named, Poll, account_key }
@@ -23,6 +23,13 @@ pub type Count {
   pub readonly turns: ProofOnly<List<Turn>> = proof_only([]),  // every post so far
 }
   claim SpecMap.of(@ballots.live) == votes_after(@ballots.deadline, @turns)
+  claim @unclear.map(each => each.post) == posts_with(@ballots.deadline, @turns, :unclear)
+  claim @late == posts_with(@ballots.deadline, @turns, :late)
+  claim every member: Member {
+    @withdrawals.get(member) == withdrawn_in(@ballots.deadline, @turns, member)
+  }
+
+  claim @last_post == @turns.last_where(turn => turn.post.posted <= @ballots.deadline)?.post.number
 
 pub fn count(poll: Poll, posts: [Post]) -> Count {
   // Each post has one turn, in order, and is judged by its own time and the poll's deadline.

@@ -46,6 +46,25 @@ pub spec fn counts_for(deadline: Moment, turns: [Turn], at: Int, member: Member)
   turns[at].post.author == member and fate_at(deadline, turns, at) is :voted | :withdrew
 }
 
+// The posts that had this fate, in order.
+pub spec fn posts_with(deadline: Moment, turns: [Turn], fate: Fate) -> [Heading] {
+  turn = turns.last() else return []
+  earlier = turns[..turns.size - 1]
+  is_listed = fate_of(deadline, votes_after(deadline, earlier), turn) == fate
+  posts_with(deadline, earlier, fate) + if is_listed { [turn.post] } else { [] }
+}
+
+// The number of the member's latest post that counts, if it's a withdrawal.
+pub spec fn withdrawn_in(deadline: Moment, turns: [Turn], member: Member) -> Int? {
+  turn = turns.last() else return none
+  at = turns.size - 1
+  if not counts_for(deadline, turns, at, member) {
+    return withdrawn_in(deadline, turns[..at], member)
+  }
+
+  if fate_at(deadline, turns, at) is :withdrew { turn.post.number } else { none }
+}
+
 // A member's vote stays as it is through their own unclear and late posts, and through anything
 // that others post, including a member whom they copied.
 pub proof fn vote_stands(deadline: Moment, turns: [Turn], start: Int, member: Member) {
