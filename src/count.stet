@@ -85,6 +85,18 @@ fn Count.add(edit self, post: Heading, reading: Reading) {
   }
 }
 
+// What the tally says of a member's vote, beside an unclear post of theirs.
+pub type Sequel = stands(Vote) | no_vote | voted_since(Int) | withdrew_since(Int)
+
+pub fn Count.sequel(self, post: Heading) -> Sequel {
+  match (@ballots.live.get(post.author), @withdrawals.get(post.author)) {
+    (some(vote), _) if vote.post > post.number => :voted_since(vote.post)
+    (some(vote), _) => :stands(vote)
+    (none, some(number)) if number > post.number => :withdrew_since(number)
+    (none, _) => :no_vote
+  }
+}
+
 fn names_of(listed: [Named]) -> Names {
   var all = Names.new()
   for named in listed {

@@ -96,3 +96,27 @@ pub proof fn late_posts_never_count(deadline: Moment, turns: [Turn]) {
   claim votes_after(deadline, turns)
     == votes_after(deadline, turns.filter(turn => turn.post.posted <= deadline))
 }
+
+// Where the member's latest post that counts is.
+pub spec fn latest_of(deadline: Moment, turns: [Turn], member: Member) -> Int? {
+  claim match result {
+    some(latest) => 0 <= latest < turns.size and counts_for(deadline, turns, latest, member)
+    none => true
+  }
+
+  claim every at in (result else -1) + 1..turns.size { not counts_for(deadline, turns, at, member) }
+  claim withdrawn_in(deadline, turns, member)
+    == if result is some(latest) and fate_at(deadline, turns, latest) is :withdrew {
+      turns[latest].post.number
+    } else {
+      none
+    }
+
+  if turns.is_empty() { return none }
+  at = turns.size - 1
+  if counts_for(deadline, turns, at, member) {
+    at
+  } else {
+    latest_of(deadline, turns[..at], member)
+  }
+}

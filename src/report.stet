@@ -74,11 +74,11 @@ fn withdrawals(count: Count) -> Text {
 fn unclear_line(unclear: Unclear, count: Count) -> Text {
   post = unclear.post
   written = unclear.phrases.map(phrase => " {excerpt(phrase)}").join(",")
-  since = match (count.ballots.live.get(post.author), count.withdrawals.get(post.author)) {
-    (some(vote), _) if vote.post > post.number => "Has since voted in #{vote.post}."
-    (some(vote), _) => "The vote for {plain(vote.choice)} in #{vote.post} stands."
-    (none, some(number)) if number > post.number => "Has since withdrawn in #{number}."
-    (none, _) => "No vote is counted."
+  since = match count.sequel(post) {
+    :stands(vote) => "The vote for {plain(vote.choice)} in #{vote.post} stands."
+    :no_vote => "No vote is counted."
+    :voted_since(number) => "Has since voted in #{number}."
+    :withdrew_since(number) => "Has since withdrawn in #{number}."
   }
 
   "{credit(post.author, post.number)}{written}: {reason(unclear.doubt)}. {since}"

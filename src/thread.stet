@@ -7,6 +7,14 @@ import ./input { Mistake }
 pub data Post { heading: Heading, text: Text }
 
 pub fn parse(file: [u8]) -> List<Post> {
+  claim if succeeds {
+    every later in 0..result.size {
+      every earlier in 0..later {
+        result[earlier].heading.number < result[later].heading.number
+      }
+    }
+  }
+
   var posts = List<Post>()
   for index, text in input.lines(file) {
     line = index + 1

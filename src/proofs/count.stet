@@ -20,3 +20,35 @@ pub proof fn covered_words_never_count(poll: Poll, a: [Post], b: [Post]) {
     }
   }
 }
+
+// What the tally says beside an unclear post is so. The thread file's numbers have to rise.
+pub proof fn sequel_is_true(counted: Count, at: Int) {
+  spec deadline = counted.ballots.deadline
+  spec turns = counted.turns
+
+  require 0 <= at < turns.size and history.fate_at(deadline, turns, at) is :unclear
+  require every later in 0..turns.size {
+    every earlier in 0..later { turns[earlier].post.number < turns[later].post.number }
+  }
+
+  spec author = turns[at].post.author
+  spec before = votes_after(deadline, turns[..at]).get(author)
+  spec now = counted.ballots.live.get(author)
+  spec latest = history.latest_of(deadline, turns, author) else -1
+
+  claim match counted.sequel(turns[at].post) {
+    :stands(vote) => latest < at and before == vote and now == vote
+    :no_vote => latest < at and before is none and now is none
+    :voted_since(number) =>
+      latest > at and turns[latest].post.number == number and now?.post == number
+    :withdrew_since(number) => latest > at and turns[latest].post.number == number and now is none
+  }
+
+  if latest >= 0 {
+    history.latest_post_counts(deadline, turns, latest, author)
+  } else {
+    history.vote_stands(deadline, turns, 0, author)
+  }
+
+  if latest < at { history.vote_stands(deadline, turns, at, author) }
+}
