@@ -6,7 +6,7 @@ import ./bold
 import ./history { Turn, posts_with, votes_after, withdrawn_in }
 import ./names { Names }
 import ./phrases { Context }
-import ./poll { Named, Poll, account_key }
+import ./poll { Named, Poll, account_key, are_distinct }
 import ./tags
 import ./thread { Post }
 
@@ -31,6 +31,10 @@ pub type Count {
 
   claim @last_post == @turns.last_where(turn => turn.post.posted <= @ballots.deadline)?.post.number
 
+spec fn is_listed(listed: [Named], name: Text) -> Bool {
+  any named in listed { named.name == name }
+}
+
 pub fn count(poll: Poll, posts: [Post]) -> Count {
   // Each post has one turn, in order, and is judged by its own time and the poll's deadline.
   claim result.ballots.deadline == poll.deadline
@@ -38,6 +42,9 @@ pub fn count(poll: Poll, posts: [Post]) -> Count {
   claim every i, turn in result.turns {
     turn.post.number == posts[i].heading.number and turn.post.posted == posts[i].heading.posted
   }
+
+  // Every live vote is for one of the poll's choices, so the standings leave none out.
+  claim every _, vote in result.ballots.live { is_listed(poll.choices, vote.choice) }
 
   choices = names_of(poll.choices)
   var roll = Roll.new(poll.members), so_far = Count { ballots: Ballots.new(poll.deadline) }
@@ -54,6 +61,10 @@ pub fn count(poll: Poll, posts: [Post]) -> Count {
 data Reading { requests: List<Request> = [], phrases: List<Text> = [], emphasis: List<Text> = [] }
 
 fn read_post(found: bold.Bold, context: Context) -> Reading {
+  claim every request in result.requests {
+    if request is :choose(choice) { context.choices.has(choice) }
+  }
+
   if found.is_broken { return Reading { requests: [:unclear(:broken_tags)] } }
 
   var reading = Reading {}
@@ -69,6 +80,10 @@ fn read_post(found: bold.Bold, context: Context) -> Reading {
 fn Count.add(edit self, post: Heading, reading: Reading) {
   claim @ballots.deadline == old @ballots.deadline
   claim @turns == old @turns + [Turn { post, requests: reading.requests }]
+  claim every _, vote in @ballots.live {
+    reading.requests.has(:choose(vote.choice))
+      or any _, earlier in old @ballots.live { earlier.choice == vote.choice }
+  }
 
   @turns = proof_only(@turns + [Turn { post, requests: reading.requests }])
   match @ballots.cast(post, reading.requests) {
@@ -98,6 +113,10 @@ pub fn Count.sequel(self, post: Heading) -> Sequel {
 }
 
 fn names_of(listed: [Named]) -> Names {
+  claim every name: Text {
+    if result.has(name) { is_listed(listed, name) }
+  }
+
   var all = Names.new()
   for named in listed {
     for spelling in named.spellings() { all.add(named.name, spelling) }
@@ -140,7 +159,19 @@ pub fn standings(ballots: Ballots, choices: [Named]) -> List<Standing> {
   claim every standing in result { standing.votes == ballots.votes_for(standing.choice) }
   claim every i in 1..result.size { result[i - 1].votes.size >= result[i].votes.size }
 
+  // Each live vote is counted once.
+  claim if are_distinct(choices)
+      and every _, vote in ballots.live { is_listed(choices, vote.choice) } {
+    result.sum(standing => standing.votes.size) == ballots.live.size
+  }
+
   unsorted =
     choices.map(named => Standing { choice: named.name, votes: ballots.votes_for(named.name) })
+  proof votes_add_up(ballots.live.values(), choices)
+  prove every i in 0..choices.size + 1 {
+    unsorted[..i].sum(standing => standing.votes.size)
+      == choices[..i].sum(named => ballots.live.values().count(vote => vote.choice == named.name))
+  }
+
   unsorted.sorted_by(standing => -standing.votes.size)
 }

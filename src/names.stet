@@ -9,9 +9,19 @@ data Spelling { name: Text, words: List<Text>, core: List<Text>, initials: List<
 
 pub type Names { spellings: List<Spelling> = [] }
 
-pub fn Names.new() -> Names { Names {} }
+pub spec fn Names.has(self, name: Text) -> Bool {
+  any spelling in @spellings { spelling.name == name }
+}
+
+pub fn Names.new() -> Names {
+  claim every name: Text { not result.has(name) }
+
+  Names {}
+}
 
 pub fn Names.add(edit self, name: Str, spelling: Str) {
+  claim every each: Text { @has(each) == ((old self).has(each) or each == name) }
+
   all = words.split(spelling)
   @spellings.push(Spelling { name, words: all, core: words.core(all), initials: initials_of(all) })
 }
@@ -19,6 +29,8 @@ pub fn Names.add(edit self, name: Str, spelling: Str) {
 // Every choice that the phrase could stand for. A name or nickname that's written out in full beats
 // an abbreviation, or "Chester" could never be chosen over "Chester Zoo".
 pub fn Names.choices_for(self, phrase: [Text]) -> List<Text> {
+  claim every name in result { @has(name) }
+
   in_full = @in_full(phrase)
   core = words.core(phrase)
   if not in_full.is_empty() or not core.any(is_telling) { return in_full }
@@ -63,8 +75,12 @@ pub fn Names.is_mentioned_in(self, phrase: [Text]) -> Bool {
 }
 
 fn Names.names_where(self, fits: fn(Spelling) -> Bool) -> List<Text> {
+  claim every name in result { @has(name) }
+
   var names = Set<Text>()
   for spelling in @spellings {
+    invariant every name in names { @has(name) }
+
     if fits(spelling) { _ = names.add(spelling.name) }
   }
 

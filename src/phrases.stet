@@ -14,6 +14,10 @@ const withdrawals: List<List<Text>> = [
 
 // Returns nothing for bold that's only emphasis.
 pub fn requests(phrase: Str, context: Context) -> List<Request> {
+  claim every request in result {
+    if request is :choose(choice) { context.choices.has(choice) }
+  }
+
   all = words.split(phrase.trim().trim_prefix("+1 "))
   found = read_words(all, context)
 

@@ -9,9 +9,19 @@ pub fn Named.spellings(self) -> List<Text> { [@name] + @nicknames }
 
 pub data Poll { title: Text, deadline: Moment, choices: List<Named>, members: List<Named> }
 
+pub spec fn are_distinct(listed: [Named]) -> Bool {
+  every later in 0..listed.size {
+    every earlier in 0..later { listed[earlier].name != listed[later].name }
+  }
+}
+
 pub fn parse(file: [u8]) -> Poll {
+  claim if succeeds { are_distinct(result.choices) }
+
   var title: Text? = none, deadline: Moment? = none, choices = Listing {}, members = Listing {}
   for index, text in input.lines(file) {
+    invariant choices.is_sound(choice_key)
+
     line = index + 1
     if text.is_blank() or text.trim_start().starts_with("#") { continue }
     (key, rest) = text.cut(':')
@@ -57,8 +67,14 @@ fn choice_key(name: Str) -> Text { words.split(name).join(" ") }
 
 type Listing { all: List<Named> = [], owners: Map<Text, Text> = Map() }
 
+spec fn Listing.is_sound(self, key_of: fn(Str) -> Text) -> Bool {
+  are_distinct(@all) and every named in @all { @owners.has(key_of(named.name)) }
+}
+
 // Adds "Name" or "Name = nickname, nickname". No spelling can belong to two entries.
 fn Listing.add(edit self, entry: Str, line: Int, key_of: fn(Str) -> Text) {
+  claim if succeeds and (old self).is_sound(key_of) { @is_sound(key_of) }
+
   (before, after) = entry.cut('=')
   name = unicode.trim(before)
   nicknames: List<Text> = if after is some(list) {
@@ -68,7 +84,10 @@ fn Listing.add(edit self, entry: Str, line: Int, key_of: fn(Str) -> Text) {
   }
 
   named = Named { name, nicknames }
-  for spelling in named.spellings() {
+  spellings = named.spellings()
+  for at, spelling in spellings {
+    invariant at == 0 or not @owners.has(key_of(name))
+
     key = key_of(spelling)
     if key.is_empty() {
       fail Mistake { line, message: "a name or nickname has no letters or digits" }
@@ -79,6 +98,12 @@ fn Listing.add(edit self, entry: Str, line: Int, key_of: fn(Str) -> Text) {
     }
   }
 
-  for spelling in named.spellings() { @owners[key_of(spelling)] = name }
+  for at, spelling in spellings {
+    invariant at == 0 or @owners.has(key_of(name))
+    invariant every key, _ in old @owners { @owners.has(key) }
+
+    @owners[key_of(spelling)] = name
+  }
+
   @all.push(named)
 }

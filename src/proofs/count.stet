@@ -52,3 +52,23 @@ pub proof fn sequel_is_true(counted: Count, at: Int) {
 
   if latest < at { history.vote_stands(deadline, turns, at, author) }
 }
+
+proof fn votes_add_up(votes: [Vote], choices: [Named]) {
+  claim if are_distinct(choices) {
+    choices.sum(named => votes.count(vote => vote.choice == named.name))
+      == votes.count(vote => is_listed(choices, vote.choice))
+  }
+
+  if choices.last() is some(last) and are_distinct(choices) {
+    rest = choices[..choices.size - 1]
+    votes_add_up(votes, rest)
+    prove not is_listed(rest, last.name)
+    prove every vote in votes {
+      is_listed(choices, vote.choice) == (is_listed(rest, vote.choice) or vote.choice == last.name)
+    }
+
+    prove votes.count(vote => is_listed(choices, vote.choice))
+      == votes.count(vote => is_listed(rest, vote.choice))
+        + votes.count(vote => vote.choice == last.name)
+  }
+}
