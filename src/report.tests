@@ -38,6 +38,18 @@ test "a tie has no leader" {
     .has("Tied: Zoo and Tatton Park, each with 1 of 2 votes.")
 }
 
+test "withdrawals are listed in the order of their posts" {
+  lines = tally_of([
+    ("Ann", "[b]unvote[/b]"),
+    ("Bob", "[b]unvote[/b]"),
+    ("Cat", "[b]unvote[/b]"),
+    ("Dan", "[b]unvote[/b]"),
+    ("Ann", "[b]Zoo[/b]"),
+    ("Bob", "[b]unvote[/b]"),
+  ]).lines()
+  expect lines.last_items(3) == ["[u]Withdrawn[/u]", "Cat (#3), Dan (#4), Bob (#6)", "[/quote]"]
+}
+
 test "an unclear vote says why, and what is counted in its place" {
   lines = tally_of([
     ("Ann", "[b]Zoo[/b] or [b]Lyme[/b]"),

@@ -1,0 +1,238 @@
+// A slow, plain model of the whole tally, which shares no code with the program.
+
+pub const poll_text = """
+  title: March outing
+  deadline: 2027-03-12 20:30
+  choice: Chester Zoo
+  choice: Lyme Park = Pemberley
+  choice: Tatton Park
+  member: Ann Lee = Nan
+  member: Robert = Bob
+  """
+
+// Cat isn't in the poll, so nobody can name her until she has posted.
+table Person | full_name: Str | other_name: Str {
+  ann        | "Ann Lee"      | "nan"
+  bob        | "Robert"       | "Bob"
+  cat        | "Cat"          | "CAT"
+}
+
+table Outing | full_name: Str | short_name: Str {
+  zoo        | "Chester Zoo"  | "zoo"
+  lyme       | "Lyme Park"    | "Pemberley"
+  tatton     | "Tatton Park"  | "Tatt"
+}
+
+data Name { person: Person, is_full: Bool }
+
+fn Name.written(self) -> Str {
+  if @is_full { @person.full_name } else { @person.other_name }
+}
+
+type Request = vote(Outing) | same_as(Name) | withdraw(Outing?) | ambiguous | refusal
+type Requests = List<Request> where it.size <= 3
+type Cover = quote | strike | nested
+type Aside = nothing | chat | emphasis | stray_tag
+type Lateness = Int where -3 <= it <= 1
+
+// `decoy` is another request in the same post, which is quoted or struck out.
+pub data Post {
+  author: Name,
+  requests: Requests,
+  decoy: Request,
+  cover: Cover,
+  aside: Aside,
+  minutes_late: Lateness,
+}
+
+fn Request.written(self) -> Text {
+  match self {
+    :vote(outing) => "Vote: {outing.short_name}"
+    :same_as(other) => "same as {other.written()}"
+    :withdraw(none) => "unvote"
+    :withdraw(some(outing)) => "unvote {outing.short_name}"
+    :ambiguous => "the park"
+    :refusal => "not the zoo"
+  }
+}
+
+// The numbers have gaps, as they do when posts are deleted.
+fn number_of(index: Int) -> Int { 3 * index + 2 }
+
+pub fn thread_text(posts: [Post]) -> Text {
+  var text = ""
+  for index, post in posts {
+    decoy = "[b]{post.decoy.written()}[/b]"
+    covered = match post.cover {
+      :quote => "[quote=Ann]{decoy}[/quote]"
+      :strike => "[s]{decoy}[/s]"
+      :nested => "[quote][quote]{decoy}[/quote]\n  {decoy}[/quote]"
+    }
+
+    aside = match post.aside {
+      :nothing => ""
+      :chat => "Is the zoo open?"
+      :emphasis => "[b]Brilliant[/b]"
+      :stray_tag => "[b]"
+    }
+
+    own = post.requests.map(request => "{covered} [b]{request.written()}[/b] ").join("")
+    time = "2027-03-12 20:{30 + post.minutes_late}"
+    text.add("#{number_of(index)} {post.author.written()}, {time}\n  {own}{covered} {aside}\n")
+  }
+
+  text
+}
+
+// A member's latest clear post, which is a withdrawal if it has no outing.
+data Position { number: Int = 0, outing: Outing? = none, copied: Person? = none }
+
+// `names` has how each member is shown, or none if they're unknown so far.
+data Club { positions: List<Position>, names: List<Text?> }
+
+fn Club.name(self, person: Person) -> Text { @names[Int(person)] else panic("they have posted") }
+
+fn Club.outing_of(self, person: Person) -> Outing? { @positions[Int(person)].outing }
+
+fn Club.wanted(self, request: Request) -> Outing? {
+  match request {
+    :vote(outing) => outing
+    :same_as(other) => @outing_of(other.person)
+    :withdraw(_) | :ambiguous | :refusal => none
+  }
+}
+
+// Why the post is unclear, if it is.
+fn Club.doubt(self, post: Post) -> Text? {
+  if post.aside is :stray_tag { return "the post's tags don't pair up" }
+
+  author = post.author.person
+  for at, request in post.requests {
+    match request {
+      :ambiguous => return "could mean Lyme Park or Tatton Park"
+      :refusal => return "doesn't plainly name one choice"
+      :same_as(other) if other.person == author or @names[Int(other.person)] is none =>
+        return "doesn't name another member"
+      :same_as(other) if @outing_of(other.person) is none =>
+        return "{@name(other.person)} had no vote to copy"
+      :withdraw(some(outing)) if @outing_of(author) != outing =>
+        return "had no vote for {outing.full_name} to withdraw"
+      :vote(_) | :same_as(_) | :withdraw(_) => {}
+    }
+
+    earlier = post.requests[..at].filter_map(each => @wanted(each))
+    if earlier.any(outing => @wanted(request) != outing) { return "asks for different things" }
+  }
+
+  none
+}
+
+fn Club.position_after(self, post: Post, number: Int) -> Position {
+  vote = post.requests.first_where(request => @wanted(request) is not none)
+    else return Position { number }
+  copied: Person? = if vote is :same_as(other) { other.person } else { none }
+  Position { number, outing: @wanted(vote), copied }
+}
+
+// The members whose latest clear post is for this outing, or withdraws, in the order of those
+// posts.
+fn Club.credits(self, outing: Outing?) -> List<Text> {
+  var credits = List<Text>()
+  for person in Person.all.sorted_by(each => @positions[Int(each)].number) {
+    position = @positions[Int(person)]
+    if position.number == 0 or position.outing != outing { continue }
+    note = if position.copied is some(other) { ", same as {@name(other)}" } else { "" }
+    credits.push("{@name(person)} (#{position.number}{note})")
+  }
+
+  credits
+}
+
+fn votes(count: Int) -> Text {
+  if count == 1 { "1 vote" } else { "{count} votes" }
+}
+
+fn Club.standings(self) -> Text {
+  var lines = ""
+  for count in reverse 0..=Person.all.size {
+    for outing in Outing.all.filter(each => @credits(each).size == count) {
+      supporters = if count == 0 { "" } else { " - {@credits(outing).join(", ")}" }
+      lines.add("[b]{outing.full_name}: {votes(count)}[/b]{supporters}\n")
+    }
+  }
+
+  lines
+}
+
+fn Club.verdict(self) -> Text {
+  total = @positions.count(position => position.outing is not none)
+  if total == 0 { return "Nobody has a live vote." }
+
+  top = Outing.all.filter(outing => Outing.all.all(other => {
+    @credits(outing).size >= @credits(other).size
+  }))
+
+  share = "{@credits(top[0]).size} of {votes(total)}"
+  match top.map(outing => outing.full_name) {
+    [only] => "In the lead: {only}, with {share}."
+    [first, second] => "Tied: {first} and {second}, each with {share}."
+    else => "Tied: Chester Zoo, Lyme Park and Tatton Park, each with {share}."
+  }
+}
+
+// `before` is the author's position when they made the post.
+data Unclear { author: Person, before: Position, start_of_line: Text }
+
+fn Club.unclear_line(self, unclear: Unclear) -> Text {
+  now = @positions[Int(unclear.author)]
+  sequel = match (now == unclear.before, now.outing) {
+    (true, some(outing)) => "The vote for {outing.full_name} in #{now.number} stands."
+    (true, none) => "No vote is counted."
+    (false, some(_)) => "Has since voted in #{now.number}."
+    (false, none) => "Has since withdrawn in #{now.number}."
+  }
+
+  "{unclear.start_of_line}. {sequel}"
+}
+
+fn section(title: Str, items: [Text], separator: Str) -> Text {
+  if items.is_empty() { "" } else { "\n[u]{title}[/u]\n{items.join(separator)}\n" }
+}
+
+pub fn tally_text(posts: [Post]) -> Text {
+  var club = Club { positions: List.filled(3, Position {}), names: ["Ann Lee", "Robert", none] }
+  var unclear = List<Unclear>(), late = List<Text>(), emphasis = List<Text>()
+  var extent = "No posts to count."
+  for index, post in posts {
+    number = number_of(index)
+    author = post.author.person
+    if club.names[Int(author)] is none { club.names[Int(author)] = "{post.author.written()}" }
+    credit = "{club.name(author)} (#{number})"
+    is_broken = post.aside is :stray_tag
+    if post.minutes_late > 0 {
+      if is_broken or not post.requests.is_empty() { late.push(credit) }
+      continue
+    }
+
+    extent = "Counted up to post #{number}."
+    if post.aside is :emphasis { emphasis.push("\"Brilliant\" (#{number})") }
+    if club.doubt(post) is some(doubt) {
+      excerpts = post.requests.map(request => " \"{request.written()}\"").join(",")
+      start_of_line = if is_broken { "{credit}: {doubt}" } else { "{credit}{excerpts}: {doubt}" }
+      unclear.push(Unclear { author, before: club.positions[Int(author)], start_of_line })
+    } else if not post.requests.is_empty() {
+      club.positions[Int(author)] = club.position_after(post, number)
+    }
+  }
+
+  parts: List<Text> = [
+    "[quote]\n[b]March outing[/b]\nDeadline: Friday 12 March 2027 at 20:30. {extent}\n",
+    "\n{club.standings()}\n{club.verdict()}\n",
+    section("Withdrawn", club.credits(none), ", "),
+    section("Unclear votes", unclear.map(each => club.unclear_line(each)), "\n"),
+    section("After the deadline", late, ", "),
+    section("Other bold text, not read as votes", emphasis, ", "),
+    "[/quote]\n",
+  ]
+  parts.join("")
+}
