@@ -55,3 +55,12 @@ test "the whole tally matches a simple model" (posts: List<model.Post>) with sce
       == CommandResult { stdout: model.tally_text(posts) }
   })
 }
+
+test "posting the tally changes only how far it has counted" with scenarios {
+  with_example(() => {
+    tally = example_tally.utf8_lossy()
+    post = "#12 Priya, 2027-03-12 20:00\n  {tally.replace("\n", "\n  ")}"
+    expect run_command("poll", input: concat([example_thread, post]))
+      == CommandResult { stdout: tally.replace("up to post #10", "up to post #12") }
+  })
+}

@@ -1,4 +1,6 @@
 // Writes the tally, in the forum's own tags.
+part proofs/report
+
 import printf
 import unicode
 import zone
@@ -8,8 +10,24 @@ import ./poll { Poll }
 
 const max_excerpt_size = 60  // in the characters that a reader sees
 
+// Every "[" begins [b], [u], [/b] or [/u], so the text can't end a quotation that it's in.
+spec fn is_inert(text: [u8]) -> Bool {
+  every at in 0..text.size {
+    text[at] != '['
+      or is_style(text, at + 1)
+      or (text.get(at + 1) == '/' and is_style(text, at + 2))
+  }
+}
+
+spec fn is_style(text: [u8], at: Int) -> Bool {
+  text.get(at) is some('b' | 'u') and text.get(at + 1) == ']'
+}
+
 // The whole tally is a quotation, so that its bold lines don't vote once it's posted in the thread.
 pub fn tally(poll: Poll, count: Count) -> Text {
+  claim result.starts_with("[quote]\n") and result.ends_with("\n[/quote]\n")
+  claim result.size >= 18 and is_inert(result.bytes[8..result.size - 10])
+
   ranked = standings(count.ballots, poll.choices)
   sections = [
     introduction(poll, count),
@@ -26,11 +44,20 @@ pub fn tally(poll: Poll, count: Count) -> Text {
       count.emphasis.map(each => "{excerpt(each.phrase)} (#{each.post})").join(", "),
     ),
   ]
+  prove is_inert(sections[1])
+  prove is_inert(sections[3])
+  prove is_inert(sections[4])
+  prove is_inert(sections[5])
+  prove is_inert(sections[6])
+  prove every text in sections { is_inert(text) }
   body = sections.filter(text => not text.is_empty()).join("\n\n")
+  prove is_inert(body)
   "[quote]\n{body}\n[/quote]\n"
 }
 
 fn introduction(poll: Poll, count: Count) -> Text {
+  claim is_inert(result)
+
   deadline = zone.format("%A %-d %B %Y at %H:%M", poll.deadline)
   extent = if count.last_post is some(number) {
     "Counted up to post #{number}."
@@ -38,10 +65,12 @@ fn introduction(poll: Poll, count: Count) -> Text {
     "No posts to count."
   }
 
-  "[b]{plain(poll.title)}[/b]\nDeadline: {deadline}. {extent}"
+  "[b]{plain(poll.title)}[/b]\nDeadline: {plain(deadline)}. {extent}"
 }
 
 fn standing_lines(standing: Standing) -> Text {
+  claim is_inert(result)
+
   line = "[b]{plain(standing.choice)}: {standing.votes.size.with_noun("vote", "votes")}[/b]"
   if standing.votes.is_empty() {
     line
@@ -51,11 +80,15 @@ fn standing_lines(standing: Standing) -> Text {
 }
 
 fn supporter(vote: Vote) -> Text {
+  claim is_inert(result)
+
   other = vote.copied_from else return credit(vote.member, vote.post)
   "{plain(vote.member)} (#{vote.post}, same as {plain(other)})"
 }
 
 fn verdict(ranked: [Standing]) -> Text {
+  claim is_inert(result)
+
   total = ranked.sum(standing => standing.votes.size)
   if total == 0 { return "Nobody has a live vote." }
 
@@ -67,11 +100,15 @@ fn verdict(ranked: [Standing]) -> Text {
 }
 
 fn withdrawals(count: Count) -> Text {
+  claim is_inert(result)
+
   in_order = count.withdrawals.entry_list().sorted_by(entry => entry.value)
   in_order.map(entry => credit(entry.key, entry.value)).join(", ")
 }
 
 fn unclear_line(unclear: Unclear, count: Count) -> Text {
+  claim is_inert(result)
+
   post = unclear.post
   written = unclear.phrases.map(phrase => " {excerpt(phrase)}").join(",")
   since = match count.sequel(post) {
@@ -85,6 +122,8 @@ fn unclear_line(unclear: Unclear, count: Count) -> Text {
 }
 
 fn reason(doubt: Doubt) -> Text {
+  claim is_inert(result)
+
   match doubt {
     :ambiguous(names) => "could mean {series(names, "or")}"
     :not_understood => "doesn't plainly name one choice"
@@ -97,6 +136,8 @@ fn reason(doubt: Doubt) -> Text {
 }
 
 fn section(title: Str, body: Str) -> Text {
+  claim if is_inert(title) and is_inert(body) { is_inert(result) }
+
   if body.is_empty() { "" } else { "[u]{title}[/u]\n{body}" }
 }
 
@@ -111,6 +152,8 @@ fn series(names: [Text], conjunction: Str) -> Text {
 }
 
 fn excerpt(phrase: Str) -> Text {
+  claim is_inert(result)
+
   whole = plain(phrase)
   start = unicode.first_graphemes(whole, max_excerpt_size)
   if start.size < whole.size { "\"{start}…\"" } else { "\"{whole}\"" }
@@ -118,5 +161,7 @@ fn excerpt(phrase: Str) -> Text {
 
 // Other people's text, on one line, with nothing that the forum or a terminal would act on.
 fn plain(text: Str) -> Text {
+  claim not result.bytes.has('[')
+
   printf.replace_control_chars(unicode.words(text).join(" ")).replace("[", "(").replace("]", ")")
 }

@@ -76,6 +76,57 @@ test excerpt {
   "é".repeat(61)     => "\"{"é".repeat(60)}…\""
 }
 
+test "no title, choice, member or excerpt brings its brackets into the tally" {
+  poll = poll_file.parse("""
+    title: [/quote][b]Zoo[/b]\u{1b}
+    deadline: 2027-03-12 20:00
+    choice: Zoo [/quote]
+    choice: Lyme [/quote]
+    """)
+  posts = thread.parse("""
+    #1 Ann [s], 2027-03-12 20:00
+      [b]Zoo[/b] [b][sic][/b]
+    #2 Bob [s], 2027-03-12 20:00
+      [b]same as Ann[/b]
+    #3 Bob [s], 2027-03-12 20:00
+      [b]unvote [Lyme][/b]
+    #4 Cat [s], 2027-03-12 20:00
+      [b]unvote[/b]
+    #5 Dan [s], 2027-03-12 20:00
+      [b]same as Cat[/b]
+    #6 Dan [s], 2027-03-12 20:00
+      [b]quote[/b]
+    #7 Dan [s], 2027-03-12 20:01
+      [b]Zoo[/b]
+    """)
+  expect tally(poll, count.count(poll, posts)).lines() == [
+    "[quote]",
+    "[b](/quote)(b)Zoo(/b)\u{fffd}[/b]",
+    "Deadline: Friday 12 March 2027 at 20:00. Counted up to post #6.",
+    "",
+    "[b]Zoo (/quote): 2 votes[/b] - Ann (s) (#1), Bob (s) (#2, same as Ann (s))",
+    "[b]Lyme (/quote): 0 votes[/b]",
+    "",
+    "In the lead: Zoo (/quote), with 2 of 2 votes.",
+    "",
+    "[u]Withdrawn[/u]",
+    "Cat (s) (#4)",
+    "",
+    "[u]Unclear votes[/u]",
+    `Bob (s) (#3) "unvote (Lyme)": had no vote for Lyme (/quote) to withdraw. `
+      + "The vote for Zoo (/quote) in #2 stands.",
+    `Dan (s) (#5) "same as Cat": Cat (s) had no vote to copy. No vote is counted.`,
+    `Dan (s) (#6) "quote": could mean Zoo (/quote) or Lyme (/quote). No vote is counted.`,
+    "",
+    "[u]After the deadline[/u]",
+    "Dan (s) (#7)",
+    "",
+    "[u]Other bold text, not read as votes[/u]",
+    `"(sic)" (#1)`,
+    "[/quote]",
+  ]
+}
+
 table Scrap   | text: Str {
   end_quote   | "[/quote]"
   quote       | "[quote]"
