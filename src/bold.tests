@@ -23,6 +23,7 @@ test "tags that don't pair up are harmless if they leave no doubt" {
   expect found("[quote][b]Zoo[/quote] no, [b]Lyme[/b]") == "Lyme"
   expect found("[b]Lyme[/b] [quote]and so on") == "Lyme"
   expect found("and so on[/quote] [b]Lyme[/b][/b]") == "Lyme"
+  expect found("[b][/b][/b] [b]Lyme[/b]") == "Lyme"
 }
 
 test "tags that leave doubt about a vote are broken" {

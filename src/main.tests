@@ -34,6 +34,12 @@ test "a mistake in a file is reported with its place, and no tally is printed" w
       stderr: "votes: standard input:1: this text comes before any post's heading\n",
     }
 
+    write_file("stray", "  Hello")
+    expect run_command("poll stray") == CommandResult {
+      exit_code: 1,
+      stderr: "votes: stray:1: this text comes before any post's heading\n",
+    }
+
     write_file("empty", "")
     expect run_command("empty thread")
       == CommandResult { exit_code: 1, stderr: "votes: empty: the poll has no choices\n" }

@@ -52,6 +52,7 @@ test "everyday words, scraps and negations stand for nothing" {
     "the",
     "ly",
     "l p",
+    "p",
     "route 66",
     "no castle",
     "not the zoo",
@@ -60,9 +61,34 @@ test "everyday words, scraps and negations stand for nothing" {
   expect meaning(phrase) == ""
 }
 
-test "a name that's made of common words has to be written whole" {
+fn named(all: [Str]) -> Names {
   var names = Names.new()
-  for name in ["Go Out", "Yes"] { names.add(name, name) }
+  for name in all { names.add(name, name) }
+  names
+}
+
+test "a name as it's written beats one with a lead-in, which beats a longer one" {
+  names = named(["The Quays", "Quays", "The Lowry", "Lowry Outlet"])
+  expect names.choices_for(words.split("the quays")) == ["The Quays"]
+  expect names.choices_for(words.split("vote: quays")) == ["The Quays", "Quays"]
+  expect names.choices_for(words.split("vote: lowry")) == ["The Lowry"]
+}
+
+test "a common word never abbreviates a choice that begins with it" {
+  common = words.split("""
+    all any are bad but can can't did don't for had has her him his how lets make may more most must
+    never new none not now off one only our out over pick put she that the then there they this too
+    very was well what when who why will with won't yes yet you
+    """)
+  for word in common {
+    expect named(["{word}bury Hall"]).choices_for([word]).is_empty()
+  }
+
+  expect named(["Padbury Hall"]).choices_for(["pad"]) == ["Padbury Hall"]
+}
+
+test "a name that's made of common words has to be written whole" {
+  names = named(["Go Out", "Yes"])
   expect names.choices_for(words.split("I vote go out, please")) == ["Go Out"]
   expect names.choices_for(words.split("vote: yes")) == ["Yes"]
   expect names.choices_for(words.split(each("I'm out", "out", "vote"))).is_empty()
@@ -74,11 +100,7 @@ test "a phrase may mention a name without standing for it" {
 }
 
 fn who(phrase: Str) -> Text {
-  var names = Names.new()
-  for name in ["Will Hart", "Dave Jones", "Dave Smith", "Jo Herbert", "Joanna Lee"] {
-    names.add(name, name)
-  }
-
+  names = named(["Will Hart", "Dave Jones", "Dave Smith", "Jo Herbert", "Joanna Lee"])
   names.members_for(words.split(phrase)).join("|")
 }
 
@@ -91,4 +113,11 @@ test who {
   "Dave"           => "Dave Jones|Dave Smith"
   "Will Jones"     => ""
   "her"            => ""
+}
+
+test "a member's whole name beats a longer one, and no name at all is nobody" {
+  names = named(["Sam", "Sam Too", "Sam Hill", "🐘"])
+  expect names.members_for(words.split("Sam too")) == ["Sam Too"]
+  expect names.members_for(words.split(each("Sam", "Sam, please"))) == ["Sam"]
+  expect names.members_for(words.split(each("", "me", "again, thanks"))).is_empty()
 }

@@ -19,6 +19,7 @@ test "a vote is a choice, with or without a lead-in" {
     "My vote goes to the zoo",
     "Sorry, I prefer the zoo",
     "+1 for the zoo!",
+    " +1 zoo",
     "Changing my vote to Zoo",
     "zoo it is 🐘",
   )
@@ -59,6 +60,9 @@ test "a question, a refusal or a vote for something unknown is unclear" {
     "from Zoo to Lyme",
     "withdraw cash",
     "I won't unvote",
+    "vote down",
+    "I vote the same, Ann",
+    "I vote as Ann",
   )
   expect asked(phrase) == [:unclear(:not_understood)]
 }

@@ -13,6 +13,10 @@ test "a poll has a title, a deadline, choices and members" {
   expect poll.members == [Named { name: "Margaret", nicknames: ["Mags", "Peg"] }]
 }
 
+test "a poll's lines may be indented" {
+  expect parse("  # Spring\n  title : Out\n{start}").title == "Out"
+}
+
 test "a mistake is reported with its line" {
   expect mistake_in(start) == "none"
   expect mistake_in("choice: Zoo") == "0: the poll has no deadline"

@@ -38,6 +38,12 @@ test "a tie has no leader" {
     .has("Tied: Zoo and Tatton Park, each with 1 of 2 votes.")
 }
 
+test "the verdict's numbers have commas" {
+  votes = List.filled(1200, Vote { member: "Ann", choice: "Zoo", post: 1 })
+  expect verdict([Standing { choice: "Zoo", votes }])
+    == "In the lead: Zoo, with 1,200 of 1,200 votes."
+}
+
 test "withdrawals are listed in the order of their posts" {
   lines = tally_of([
     ("Ann", "[b]unvote[/b]"),

@@ -13,6 +13,11 @@ test "a post has a number, an author, a time and its text" {
   expect parse("").is_empty()
 }
 
+test "spaces around an author, and lines of only spaces, are ignored" {
+  posts = parse(" \n#4  Ann , 2027-03-01 09:15\n\u{a0}\n  Hello")
+  expect posts.map(post => (post.heading.author, post.text)) == [("Ann", "  Hello\n")]
+}
+
 test "a heading inside a post is only text" {
   expect parse("{first}  #5 Bob, 2027-03-01 09:16\n  [b]Zoo[/b]").size == 1
 }
