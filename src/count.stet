@@ -168,10 +168,6 @@ pub fn standings(ballots: Ballots, choices: [Named]) -> List<Standing> {
   unsorted =
     choices.map(named => Standing { choice: named.name, votes: ballots.votes_for(named.name) })
   proof votes_add_up(ballots.live.values(), choices)
-  prove every i in 0..choices.size + 1 {
-    unsorted[..i].sum(standing => standing.votes.size)
-      == choices[..i].sum(named => ballots.live.values().count(vote => vote.choice == named.name))
-  }
 
   unsorted.sorted_by(standing => -standing.votes.size)
 }

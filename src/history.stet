@@ -73,11 +73,6 @@ pub proof fn vote_stands(deadline: Moment, turns: [Turn], start: Int, member: Me
 
   claim votes_after(deadline, turns).get(member)
     == votes_after(deadline, turns[..start]).get(member)
-
-  prove every end in start..turns.size + 1 {
-    votes_after(deadline, turns[..end]).get(member)
-      == votes_after(deadline, turns[..start]).get(member)
-  }
 }
 
 // A member ends with what their latest clear post asked for, given the votes of that moment.
@@ -88,6 +83,7 @@ pub proof fn latest_post_counts(deadline: Moment, turns: [Turn], latest: Int, me
   claim votes_after(deadline, turns).get(member)
     == vote_of(votes_after(deadline, turns[..latest]), turns[latest])
 
+  // Nothing after that post changes it.
   vote_stands(deadline, turns, latest + 1, member)
 }
 

@@ -44,12 +44,9 @@ pub fn tally(poll: Poll, count: Count) -> Text {
       count.emphasis.map(each => "{excerpt(each.phrase)} (#{each.post})").join(", "),
     ),
   ]
-  prove is_inert(sections[1])
-  prove is_inert(sections[3])
-  prove is_inert(sections[4])
-  prove is_inert(sections[5])
-  prove is_inert(sections[6])
-  prove every text in sections { is_inert(text) }
+
+  // The prover needs the standings, the late posts and the other bold text pointed out.
+  prove is_inert(sections[1]) and is_inert(sections[5]) and is_inert(sections[6])
   body = sections.filter(text => not text.is_empty()).join("\n\n")
   prove is_inert(body)
   "[quote]\n{body}\n[/quote]\n"

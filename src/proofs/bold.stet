@@ -19,14 +19,9 @@ pub proof fn covered_words_drop_out(before: [Token], words: [Token], after: [Tok
     rest = after[..after.size - 1]
     covered_words_drop_out(before, words, rest)
     text_keeps_cover(before, words, rest)
-    prove (before + words + after)[..before.size + words.size + rest.size] == before + words + rest
-    prove (before + after)[..before.size + rest.size] == before + rest
   } else if not words.is_empty() {
     rest = words[..words.size - 1]
     covered_words_drop_out(before, rest, after)
-    text_keeps_cover(before, rest, after)
-    prove before + after == before
-    prove (before + words + after)[..before.size + rest.size] == before + rest + after
   }
 }
 

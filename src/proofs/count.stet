@@ -49,8 +49,6 @@ pub proof fn sequel_is_true(counted: Count, at: Int) {
   } else {
     history.vote_stands(deadline, turns, 0, author)
   }
-
-  if latest < at { history.vote_stands(deadline, turns, at, author) }
 }
 
 proof fn votes_add_up(votes: [Vote], choices: [Named]) {
@@ -62,13 +60,5 @@ proof fn votes_add_up(votes: [Vote], choices: [Named]) {
   if choices.last() is some(last) and are_distinct(choices) {
     rest = choices[..choices.size - 1]
     votes_add_up(votes, rest)
-    prove not is_listed(rest, last.name)
-    prove every vote in votes {
-      is_listed(choices, vote.choice) == (is_listed(rest, vote.choice) or vote.choice == last.name)
-    }
-
-    prove votes.count(vote => is_listed(choices, vote.choice))
-      == votes.count(vote => is_listed(rest, vote.choice))
-        + votes.count(vote => vote.choice == last.name)
   }
 }
