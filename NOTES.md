@@ -5,6 +5,7 @@ SPEC.md is a short brief. These are the decisions that the owner is most likely 
 
 - **What does the forum export?** No format is given, so the thread is a text file with a heading for each post and the post's text indented below it. The indent stops a member from forging a heading.
 - **Does the last vote in a post win?** No. A post that puts two different choices in bold is unclear, since "Zoo or Lyme" and "Zoo, no, Lyme" look alike, and an opening post may list every choice.
+- **Does what's next to the bold matter?** No. Each stretch of bold is read alone, so `[b]Zoo[/b]?` and `[b]not[/b] [b]Zoo[/b]` are votes for the zoo. The "not" is listed as other bold text.
 - **Who is a member?** Anyone who posts. The poll file only lists members to give them nicknames.
 - **Is a post at the very minute of the deadline in time?** Yes.
 

@@ -44,18 +44,40 @@ tally, so that a misspelled vote can be spotted. Add it as a nickname, and count
 [NOTES.md](NOTES.md) has the finer rules.
 
 ## What's proved, and what's tested
-Proved, once a post has been read as votes, withdrawals and "same as":
-- Nobody has two live votes, and a post never changes anyone's vote but its author's. So "same as"
-  doesn't follow the other member's later changes.
-- A post that's in time and makes one clear request gets it. Nobody is given a choice that their
-  post didn't name or copy, or loses their vote without withdrawing it.
-- A post that's late, or has an unclear part, changes nothing.
-- The standings have every choice, most votes first, each with exactly its live votes.
+The proofs cover every run that ends without a panic.
 
-Proved, once a post has been split into tags and text: no piece of text that's picked out as bold
-is inside a quotation, a strikeout or code, however the tags nest or overlap.
+**Counting** is proved for a whole thread, once each post has been given its member and read as
+votes, withdrawals and "same as":
+- Nobody has two live votes. The standings have every choice, most votes first, and count each live
+  vote once.
+- A post takes effect just when it's in time and clear: each of its requests can be met, and
+  whatever follows a vote is a vote for the same choice. Any other post changes no vote.
+- Each member ends with what their latest such post asked for. "Same as" gives the other member's
+  choice at that moment, and nobody else's post changes it afterward.
+- The lists have exactly the unclear posts, the late posts that asked for something, and the members
+  whose latest such post was a withdrawal.
+- Beside an unclear post, the right one of these is chosen: the earlier vote stands, no vote is
+  counted, or the member has since voted or withdrawn.
 
-Only tested: reading the two files, recognizing tags, finding all of the bold text, telling members
-apart, what a phrase or an abbreviation means, passing each post to the proved rules, the tally's
-wording, and that a posted tally casts no vote. Whole tallies are compared with a simple model on
-generated threads, and a script counts 100,000 posts.
+These stop at the numbers and lists. Turning them into the tally's text is only tested.
+
+**Quotations, strikeouts and code** are proved once a post has been split into tags and text.
+Adding, removing or changing the words inside them leaves the whole count as it was, and the tally
+is written from just the poll and the count. That holds however the tags nest, overlap or fail to
+close. It doesn't cover changing a tag there, since a stray one can make the post unclear.
+
+**The tally's text** is proved to be one `[quote]` with no tags inside but `[b]` and `[u]`, whatever
+the title, the names and the posts hold. That it then casts no vote when it's posted is tested.
+
+**The two files** are proved to be refused if a choice's name is listed twice, or if the posts'
+numbers don't rise.
+
+Only tested:
+- the rest of reading the files, recognizing tags, finding the bold text and noticing stray tags
+- telling members apart, including that a later namesake doesn't affect an earlier "same as"
+- what a phrase or an abbreviation means, such as that a refusal or a question isn't a vote
+- the verdict, the reason that's given for an unclear post, the list of other bold text, the order
+  of supporters, withdrawals and level choices, and the tally's wording
+
+The whole text of the tally is compared with a simple model's on generated threads
+(src/model.tests), and a script counts 100,000 posts.
