@@ -73,3 +73,23 @@ test "the standings have every choice, most votes first" {
   expect standings(ballots, poll_file.parse(poll_text).choices).map(standing => standing.choice)
     == ["Tatton Park", "Chester Zoo", "Lyme Park"]
 }
+
+// What Ann's vote is after these two posts of hers, in a poll with these choices.
+fn vote_after(choices: [Str], first: Str, second: Str) -> Text {
+  listed = choices.map(choice => "choice: {choice}\n").join("")
+  poll = poll_file.parse("deadline: 2027-03-12 20:00\n{listed}")
+  posts = thread.parse("#1 Ann, 2027-03-01 09:00\n {first}\n#2 Ann, 2027-03-01 09:00\n {second}")
+  count(poll, posts).summary()
+}
+
+test "a word that two choices share leaves the earlier vote, even after \"Go\" or \"New\"" {
+  expect vote_after(["Zoo", "Go Karting", "Indoor Karting"], "[b]Zoo[/b]", "[b]karting[/b]")
+    == "Ann: Zoo #1"
+  expect vote_after(["Zoo", "New Brighton", "Brighton Pier"], "[b]Zoo[/b]", "[b]Brighton[/b]")
+    == "Ann: Zoo #1"
+}
+
+test "New Brighton isn't Brighton" {
+  expect vote_after(["Brighton", "New Brighton Beach"], "Hello", "[b]New Brighton[/b]")
+    == "Ann: New Brighton Beach #2"
+}
