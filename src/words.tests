@@ -1,3 +1,5 @@
+import ./names { Names }
+
 test split {
   " KING’S  Café! "           => ["kings", "cafe"]
   "Cafe\u{301}s"              => ["cafes"]
@@ -49,4 +51,21 @@ test "the lead-ins and sign-offs are just the words that these votes use" {
 
   expect before == lead_ins.union(Set.of(split("down")))
   expect after == sign_offs
+}
+
+// The words that may surround a vote also turn up in names, where only an article can be left off.
+test "part of a name never beats another choice that has it too, whatever the rest is" {
+  rest = lead_ins.union(sign_offs).union(everyday).keys().filter(word => word is not "the" | "a")
+  for word in rest {
+    for name in ["{word} Mills", "Mills {word}", "The {word} Mills"] {
+      var choices = Names.new()
+      choices.add(name, name)
+      choices.add("Quarry Mills", "Quarry Mills")
+      for phrase in ["Mills", "I pick Mills!"].filter(each => not split(each).has(word)) {
+        expect choices.choices_for(split(phrase)) == [name, "Quarry Mills"]
+      }
+
+      expect choices.choices_for(split("I pick {name}, thanks")) == [name]
+    }
+  }
 }
