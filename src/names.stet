@@ -5,7 +5,7 @@ const min_abbreviation_chars = 3
 const small_words: List<Text> = ["a", "and", "at", "in", "of", "on", "the", "to"]
 
 // One way to write a name: the name itself, or one of its nicknames.
-data Spelling { name: Text, words: List<Text>, core: List<Text>, initials: List<Text> }
+data Spelling { name: Text, words: List<Text>, initials: List<Text> }
 
 pub type Names { spellings: List<Spelling> = [] }
 
@@ -23,7 +23,7 @@ pub fn Names.add(edit self, name: Str, spelling: Str) {
   claim every each: Text { @has(each) == ((old self).has(each) or each == name) }
 
   all = words.split(spelling)
-  @spellings.push(Spelling { name, words: all, core: words.core(all), initials: initials_of(all) })
+  @spellings.push(Spelling { name, words: all, initials: initials_of(all) })
 }
 
 // Every choice that the phrase could stand for. A name or nickname that's written out in full beats
@@ -43,9 +43,12 @@ pub fn Names.in_full(self, phrase: [Text]) -> List<Text> {
   exact = @exactly(phrase)
   if not exact.is_empty() { return exact }
 
-  core = words.core(phrase)
-  if core.any(is_telling) { return @names_where(spelling => spelling.core == core) }
-  @names_where(spelling => words.is_padded(phrase, spelling.words))
+  @names_where(spelling => words.is_padded(phrase, without_article(spelling.words)))
+}
+
+// "Lowry" is The Lowry in full, but "Karting" is only part of Go Karting, and "Who" of The Who.
+fn without_article(name: [Text]) -> [Text] {
+  if name is ["the" | "a", ..] and name.any(is_telling) { name[1..] } else { name }
 }
 
 // Like `choices_for`. The phrase is known to be a name, so Will and May aren't common words here.

@@ -26,7 +26,7 @@ fn is_within_word(c: Char) -> Bool {
 // please". Neither has a word that could turn a vote around, such as "not" or "against".
 const lead_ins = Set.of(split("""
   a actually am and be change changing choice choose definitely for go goes going i id ill im is it
-  its lets like make me my new now ok okay pick please prefer put so sorry switch switching that
+  its lets like make me my now ok okay pick please prefer put so sorry switch switching that
   the to vote voted votes voting well will with would yes
   """))
 const sign_offs = Set.of(split("""
@@ -36,7 +36,7 @@ const sign_offs = Set.of(split("""
 // Members put these in bold for emphasis, so "not" mustn't pass for Nottingham.
 const everyday = Set.of(split("""
   against all an any anything are at bad but by can cant did do does dont down ever everyone from
-  had has have her here him his how if in may maybe more most much must need never no none not of
+  had has have her here him his how if in may maybe more most much must need never new no none not of
   off on one only or our out over really she should that them there they this up us very was we
   what when who why wont yet you your
   """))
@@ -51,10 +51,15 @@ pub fn without_lead_in(words: [Text]) -> [Text] {
   words[start..]
 }
 
-// "Put me down" and "I'm down for" lead in to a vote, but "down with" and "vote down" refuse one.
 fn is_lead_in(words: [Text], at: Int) -> Bool {
-  if words[at] != "down" { return lead_ins.has(words[at]) }
-  (at > 0 and words[at - 1] == "me") or (at + 1 < words.size and words[at + 1] == "for")
+  match words[at..] {
+    // "I'm down for" and "put me down" lead in to a vote, but "down with" and "vote down" refuse.
+    ["down", "for", ..] => true
+    ["down", ..] => words[..at] is [.., "me"]
+    // Anywhere else it may be part of a name, as in "New Brighton".
+    ["new", "vote" | "choice" | "pick", ..] => true
+    else => lead_ins.has(words[at])
+  }
 }
 
 pub fn without_sign_off(words: [Text]) -> [Text] {
@@ -64,8 +69,8 @@ pub fn without_sign_off(words: [Text]) -> [Text] {
 
 pub fn core(words: [Text]) -> [Text] { without_sign_off(without_lead_in(words)) }
 
-// Whether the phrase is the whole name with only a lead-in and a sign-off around it. Unlike
-// comparing cores, this works for a name that's made of common words, such as "Go Out".
+// Whether the phrase is the whole name with only a lead-in and a sign-off around it. The name may
+// have such words of its own, as "Go Karting" does.
 pub fn is_padded(phrase: [Text], name: [Text]) -> Bool {
   latest_start = phrase.size - without_lead_in(phrase).size
   earliest_end = without_sign_off(phrase).size

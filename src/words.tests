@@ -49,7 +49,7 @@ test "the lead-ins and sign-offs are just the words that these votes use" {
     after.extend(all[at + 1..])
   }
 
-  expect before == lead_ins.union(Set.of(split("down")))
+  expect before == lead_ins.union(Set.of(split("down new")))
   expect after == sign_offs
 }
 
