@@ -128,6 +128,15 @@ test "withdrawing a vote for a choice never votes for it" {
   expect asked("{verb} {vote} for the zoo") == [:withdraw("Zoo")]
 }
 
+test "a withdrawal isn't a vote when the old vote is described in other words" {
+  phrase = each(
+    "Withdraw me vote for the zoo",
+    "Unvote my new vote for the zoo",
+    "Withdraw my yes vote for the zoo",
+  )
+  expect asked(phrase) == [:withdraw("Zoo")]
+}
+
 test asked {
   "park"                       => [:unclear(:ambiguous(["Lyme Park", "Tatton Park"]))]
   "I'll vote the same as @Lee" => [:same_as("Ann Lee")]
