@@ -137,6 +137,20 @@ test "a withdrawal isn't a vote when the old vote is described in other words" {
   expect asked(phrase) == [:withdraw("Zoo")]
 }
 
+type Owner = my | me | our | the | that | this | a
+type Epithet = new | yes | choice | definitely | actually | changing | old | first | last | lyme
+
+test "however the vote that's withdrawn is described, its choice gets no vote" (
+  owner: Owner,
+  epithets: List<Epithet>,
+) {
+  described = "{owner.name} {epithets.map(epithet => epithet.name).join(" ")}"
+  for opening in withdrawals {
+    found = asked("{opening.join(" ")} {described} vote for Lyme Park")
+    expect found == [:withdraw("Lyme Park")] or found.any(request => request is :unclear(_))
+  }
+}
+
 test asked {
   "park"                       => [:unclear(:ambiguous(["Lyme Park", "Tatton Park"]))]
   "I'll vote the same as @Lee" => [:same_as("Ann Lee")]
