@@ -49,7 +49,12 @@ fn read_words(all: [Text], context: Context) -> List<Request> {
   if cut_withdrawal(all) is some((opening, rest)) {
     // "Unvote Zoo, vote Lyme" asks for two things, but "withdraw my vote for Zoo" only for one.
     at = second_vote(opening, rest) else return [withdraw(rest, context)]
-    return [withdraw(rest[..at], context), choose(rest[at..], context)]
+    (giving_up, voting) = (withdraw(rest[..at], context), choose(rest[at..], context))
+    if voting is :choose(choice) and giving_up == :withdraw(choice) {
+      return [:unclear(:conflicting)]
+    }
+
+    return [giving_up, voting]
   }
 
   if find_same_as(all) is some(at) {
@@ -77,15 +82,21 @@ fn cut_withdrawal(all: [Text]) -> ([Text], [Text])? {
 }
 
 fn second_vote(opening: [Text], rest: [Text]) -> Int? {
-  at = try rest.find_last_where(word => word == "vote")
-  if is_old_vote(opening, rest[..at]) or words.core(rest[at..]).is_empty() { none } else { at }
+  vote = try rest.find_last_where(word => word == "vote")
+  at = if rest[..vote] is [.., "new"] { vote - 1 } else { vote }
+  if is_new_vote(opening, rest[..at]) and not words.core(rest[at..]).is_empty() { at } else { none }
 }
 
-// Whether a "vote" that follows these words is the one being withdrawn, as in "retract vote: Zoo".
-fn is_old_vote(opening: [Text], between: [Text]) -> Bool {
-  if between is [.., "my" | "the" | "that" | "a"] { return true }
-  opening is ["withdraw" | "withdrawing" | "withdrawn" | "retract"]
-    and between is [] | ["my" | "the" | "that", "new"]
+// Whether the withdrawal is plainly over, so that a "vote" after these words begins another. If
+// not, it's the vote that's being withdrawn, as in "retract vote: Zoo".
+fn is_new_vote(opening: [Text], between: [Text]) -> Bool {
+  match between {
+    [] => opening is [.., "vote" | "unvote" | "unvoting"]
+    [.., "vote" | "and" | "then" | "so" | "now" | "instead" | "to"] => true
+    [.., "i" | "id" | "ill" | "will" | "would" | "lets"] => true
+    [.., "my" | "me" | "the" | "that" | "a"] => false
+    else => not words.core(between).is_empty()  // It has named what it gives up.
+  }
 }
 
 fn find_same_as(all: [Text]) -> Int? {

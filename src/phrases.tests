@@ -101,6 +101,16 @@ test "withdrawals" {
   expect asked("Withdraw my vote and vote Lyme") == [:withdraw(none), :choose("Lyme Park")]
 }
 
+test "a new vote may follow once the withdrawal is over" {
+  for link in "and,then,so,now,instead,to,I,I'd,I'll,I will,I would,let's,new".split(',') {
+    expect asked("Withdraw my vote, {link} vote Lyme") == [:withdraw(none), :choose("Lyme Park")]
+  }
+
+  opening = each("Unvote", "Un-vote", "Unvoting", "Cancel my vote", "Withdraw my vote")
+  expect asked("{opening}. {each("Vote", "New vote")}: Lyme")
+    == [:withdraw(none), :choose("Lyme Park")]
+}
+
 test "every way to withdraw, alone or with a choice" {
   opening = each(
     "unvote",
@@ -138,7 +148,7 @@ test "a withdrawal isn't a vote when the old vote is described in other words" {
 }
 
 type Owner = my | me | our | the | that | this | a
-type Epithet = new | yes | choice | definitely | actually | changing | old | first | last | lyme
+type Epithet = new | yes | choice | definitely | actually | changing | old | first | previous | lyme
 
 test "however the vote that's withdrawn is described, its choice gets no vote" (
   owner: Owner,
