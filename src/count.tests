@@ -93,3 +93,11 @@ test "New Brighton isn't Brighton" {
   expect vote_after(["Brighton", "New Brighton Beach"], "Hello", "[b]New Brighton[/b]")
     == "Ann: New Brighton Beach #2"
 }
+
+test "words that were put in bold one at a time are read together" {
+  choices = ["Zoo", "Lyme"]
+  expect vote_after(choices, "[b]Zoo[/b]", "[b]Unvote[/b] [b]Zoo[/b]") == ""
+  expect vote_after(choices, "[b]Zoo[/b]", "[b]Unvote [/b][color=red][b]Zoo[/b][/color]") == ""
+  expect vote_after(choices, "[b]Lyme[/b]", "[b]not[/b] [b]Zoo[/b]") == "Ann: Lyme #1"
+  expect vote_after(choices, "[b]Lyme[/b]", "[b]Zoo[/b][b]?[/b]") == "Ann: Lyme #1"
+}
