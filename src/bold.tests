@@ -85,3 +85,35 @@ test "a well-formed post gives all of its own bold words, and no others" (
   expect not bold.is_broken
   expect bold.phrases.join(" ").words().list().join(" ") == bold_words(parts, is_bold).join(" ")
 }
+
+table Bit | text: Str {
+  word    | "Zoo"
+  mark    | "?"
+  struck  | "[s]Lyme[/s]"
+}
+
+// Ways to write what lies between two bits of bold, and the plainest that looks the same.
+table Seam | written: Str          | plain: Str {
+  unbroken | ""                    | ""
+  space    | " "                   | " "
+  touching | "[/b][b]"             | ""
+  spaced   | "[/b] [b]"            | " "
+  hard     | "[/b]\u{a0}[strong]"  | "\u{a0}"
+  nested   | "[b][/b]"             | ""
+  coloured | " [/b][color=red][b]" | " "
+  italic   | "[/b][i] [/i][b]"     | " "
+}
+
+test "bold that looks unbroken is one phrase, however its tags divide it" (
+  bits: List<(Bit, Seam)>,
+) {
+  divided = bits.map(((bit, seam)) => "{bit.text}{seam.written}").join("")
+  whole = bits.map(((bit, seam)) => "{bit.text}{seam.plain}").join("")
+  expect find("[b]{divided}[/b]").phrases.size <= 1
+  expect find("[b]{divided}[/b]") == find("[b]{whole}[/b]")
+}
+
+test "anything that shows between two stretches of bold keeps them apart" {
+  between = each(", ", " or ", "\n", " \n  ", "[s][/s]", " [quote][b]Hall[/b][/quote] ")
+  expect found("[b]Zoo[/b]{between}[b]Lyme[/b]") == "Zoo|Lyme"
+}
