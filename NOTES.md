@@ -5,7 +5,7 @@ SPEC.md is a short brief. These are the decisions that the owner is most likely 
 
 - **What does the forum export?** No format is given, so the thread is a text file with a heading for each post and the post's text indented below it. The indent stops a member from forging a heading.
 - **Does the last vote in a post win?** No. A post that puts two different choices in bold is unclear, since "Zoo or Lyme" and "Zoo, no, Lyme" look alike, and an opening post may list every choice.
-- **Does what's next to the bold matter?** No. Each stretch of bold is read alone, so `[b]Zoo[/b]?` and `[b]not[/b] [b]Zoo[/b]` are votes for the zoo. The "not" is listed as other bold text.
+- **Does the chat next to the bold matter?** No, so `How about [b]Zoo[/b]?` and `not [b]Zoo[/b]` are votes for the zoo. Reading it would also make `Can I have [b]Zoo[/b]?` unclear.
 - **Who is a member?** Anyone who posts. The poll file only lists members to give them nicknames.
 - **Is a post at the very minute of the deadline in time?** Yes.
 
@@ -29,6 +29,7 @@ SPEC.md is a short brief. These are the decisions that the owner is most likely 
 - A withdrawal that names a choice is unclear unless that's the member's live vote. One that names none is listed even if they had no vote. "Withdraw vote: Zoo" and "Unvote, my vote: Zoo" name the choice that's given up, while "Unvote, vote: Zoo" and "Withdraw and vote Zoo" vote for it. A phrase that gives up a choice and votes for it too is unclear.
 - "Same as" can name anyone else who is listed or has already posted. A whole word of a name beats the start of one, so "Ann" is Ann Lee before Anne Roy. It's unclear if that member has no live vote.
 - `[strong]` is bold, `[strike]` and `[del]` strike out, and `[noparse]` is code. Only tags quote, so quotation marks and a leading ">" don't. Tags such as `[i]`, `[color]` and `[spoiler]` are ignored.
+- Stretches of bold with only spaces between them are read as one, so `[b]Unvote[/b] [b]Zoo[/b]` gives up the zoo. A line break or anything else between them keeps them apart.
 - A tag never reaches into the next post. A post is unclear if it leaves bold open, has a `[/b]` before any `[b]`, has bold after a quotation, strikeout or code that never closes, or has bold before the end of one that never opened.
 - A tie is reported and not broken. Choices that are level keep the poll's order.
 - The tally is wrapped in `[quote]`. In it, square brackets in names and excerpts become round ones, and excerpts stop at 60 characters.

@@ -1,6 +1,7 @@
 // Finds what a post's author put in bold, leaving out what's quoted, struck out or shown as code.
 part proofs/bold
 
+import unicode
 import ./tags { Tag, Token, tokenize }
 
 pub data Bold {
@@ -8,9 +9,6 @@ pub data Bold {
   // The tags don't pair up, in a way that leaves doubt about which bold text is the author's own.
   is_broken: Bool,
 }
-
-// A text token that's in bold. The pieces of one stretch of bold have the same `phrase`.
-data Piece { position: Int, phrase: Int }
 
 // How many tags of each kind are open. Each kind is counted apart, so that tags which overlap, as
 // in [b][s]…[/b][/s], still close.
@@ -84,34 +82,28 @@ fn own_tokens(tokens: [Token]) -> List<Token> {
   own
 }
 
-fn read_bold(own: [Token]) -> Bold {
-  pieces = bold_pieces(own)
-  phrases = pieces.chunks_by(piece => piece.phrase).map(run => text_of(own, run))
-  Bold { phrases: phrases.filter(phrase => not phrase.is_blank()), is_broken: is_broken(own) }
-}
+fn read_bold(own: [Token]) -> Bold { Bold { phrases: phrases_in(own), is_broken: is_broken(own) } }
 
-fn bold_pieces(own: [Token]) -> List<Piece> {
-  var pieces = List<Piece>(), depths = Depths {}, phrase = 0
-  for position, token in own {
-    if depths.bold == 0 { phrase = position }
-    if token is :text(_) and depths.bold > 0 { pieces.push(Piece { position, phrase }) }
+// A phrase is what a reader sees as one stretch of bold, so [b]not[/b] [b]Zoo[/b] is just one.
+fn phrases_in(own: [Token]) -> List<Text> {
+  var phrases = List<Text>(), phrase = "", depths = Depths {}
+  for token in own {
+    match token {
+      :open(:bold) | :close(:bold) => {}
+      :text(text) if depths.bold > 0 or is_gap(text) => phrase.add(text)
+      // A space stands for whatever was left out, so that the words around it don't join.
+      :open(_) | :close(_) if depths.bold > 0 => if not phrase.ends_with(" ") { phrase.add(" ") }
+      else => phrases.push(replace(edit phrase, ""))
+    }
+
     depths.pass(token)
   }
 
-  pieces
+  phrases.push(phrase)
+  phrases.map(each => copy unicode.trim(each)).filter(each => not each.is_empty())
 }
 
-// A space stands for whatever was left out between two pieces, so that their words don't join.
-fn text_of(tokens: [Token], pieces: [Piece]) -> Text {
-  var phrase = ""
-  for index, piece in pieces {
-    if index > 0 and pieces[index - 1].position + 1 < piece.position { phrase.add(" ") }
-    :text(text) = tokens[piece.position] else panic("a piece is always text")
-    phrase.add(text)
-  }
-
-  phrase
-}
+fn is_gap(text: Str) -> Bool { unicode.trim(text).is_empty() and not text.has('\n') }
 
 fn is_broken(tokens: [Token]) -> Bool {
   var depths = Depths {}, has_own_bold = false, is_hiding_bold = false

@@ -7,7 +7,7 @@ fn found(post: Str) -> Text {
 test "bold is found amid chat" {
   expect found("No vote here") == ""
   expect found("I [b]really[/b] fancy [B]the\nzoo[/B][b] [/b]") == "really|the\nzoo"
-  expect found("[b]Ly[color=red]me[/color] [b]Park[/b][/b]") == "Lyme  Park"
+  expect found("[b]Ly[color=red]me[/color] [b]Park[/b][/b]") == "Lyme Park"
 }
 
 test "quoted, struck-out and code text is left out" {

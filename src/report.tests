@@ -91,7 +91,7 @@ test "no title, choice, member or excerpt brings its brackets into the tally" {
     """)
   posts = thread.parse("""
     #1 Ann [s], 2027-03-12 20:00
-      [b]Zoo[/b] [b][sic][/b]
+      [b]Zoo[/b], [b][sic][/b]
     #2 Bob [s], 2027-03-12 20:00
       [b]same as Ann[/b]
     #3 Bob [s], 2027-03-12 20:00

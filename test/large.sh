@@ -32,11 +32,12 @@ awk 'function post(before, repeated, after,   i) {
 BEGIN {
   post("", "[", "[b]zoo[/b]")
   post("", "[color=", " [b]zoo[/b]")
-  post("", "[b]zoo[/b]", "")
+  post("", "[b]zoo[/b], ", "")
+  post("", "[b]vote[/b] ", "[b]zoo[/b]")
   post("[b]", "vote ", "zoo[/b]")
   post("", "[quote]", "[b]lyme[/b]")
   post("[b]not ", "so ", "lyme[/b]")
 }' > thread
 "$PROGRAM" poll < thread > tally
-expect_line '[b]Chester Zoo: 4 votes[/b]'
+expect_line '[b]Chester Zoo: 5 votes[/b]'
 expect_line '[b]Lyme Park: 0 votes[/b]'
