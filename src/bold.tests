@@ -42,6 +42,12 @@ test "a stray tag is just as doubtful if the bold overlaps a strikeout" {
   expect found("[s][b]Lyme[/s][/b] Zoo[/b]") == "broken"
 }
 
+test "a tag that's shown as code doesn't end a quotation or start a strikeout" {
+  expect found("[quote][code][/quote][/code] [b]Zoo[/b] [code][quote][/code][/quote]") == ""
+  expect found("Put [code][s][/code] first, [b]Zoo[/b], and [code][/s][/code] last") == "Zoo"
+  expect found("Use [noparse][quote][/noparse] to reply. [b]Zoo[/b]") == "Zoo"
+}
+
 // A post whose tags all pair up, as a tree.
 type Markup = word(u8) | tagged(Tag, List<Markup>)
 
