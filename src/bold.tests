@@ -48,23 +48,25 @@ test "a tag that's shown as code doesn't end a quotation or start a strikeout" {
   expect found("Use [noparse][quote][/noparse] to reply. [b]Zoo[/b]") == "Zoo"
 }
 
-// A post whose tags all pair up, as a tree.
-type Markup = word(u8) | tagged(Tag, List<Markup>)
+// A post whose tags all pair up, as a tree. Those that are only shown, in [noparse], needn't.
+type Markup = word(u8) | tagged(Tag, List<Markup>) | shown(List<LoneTag>)
+data LoneTag { tag: Tag, is_closing: Bool }
+
+table tag_name(tag: Tag) -> Str {
+  :bold   => "b"
+  :quote  => "quote"
+  :strike => "s"
+  :code   => "code"
+}
+
+fn LoneTag.written(self) -> Text { "[{if @is_closing { "/" } else { "" }}{tag_name(@tag)}]" }
 
 fn written(parts: [Markup]) -> Text {
   parts
     .map(part => match part {
       :word(number) => " w{number} "
-      :tagged(tag, inner) => {
-        name = match tag {
-          :bold => "b"
-          :quote => "quote"
-          :strike => "s"
-          :code => "code"
-        }
-
-        "[{name}]{written(inner)}[/{name}]"
-      }
+      :tagged(tag, inner) => "[{tag_name(tag)}]{written(inner)}[/{tag_name(tag)}]"
+      :shown(lone) => "[noparse]{lone.map(each => each.written()).join("Zoo")}[/noparse]"
     })
     .join("")
 }
@@ -75,7 +77,7 @@ fn bold_words(parts: [Markup], is_bold: Bool) -> List<Text> {
     match part {
       :word(number) => if is_bold { all.push("w{number}") }
       :tagged(:bold, inner) => all.append(bold_words(inner, true))
-      :tagged(_, _) => {}
+      :tagged(_, _) | :shown(_) => {}
     }
   }
 
