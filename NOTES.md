@@ -28,7 +28,7 @@ SPEC.md is a short brief. These are the decisions that the owner is most likely 
 - A member who repeats their vote is listed with the later post.
 - A withdrawal that names a choice is unclear unless that's the member's live vote. One that names none is listed even if they had no vote. "Withdraw vote: Zoo" and "Unvote, my vote: Zoo" name the choice that's given up, while "Unvote, vote: Zoo" and "Withdraw and vote Zoo" vote for it. A phrase that gives up a choice and votes for it too is unclear.
 - "Same as" can name anyone else who is listed or has already posted. A whole word of a name beats the start of one, so "Ann" is Ann Lee before Anne Roy. It's unclear if that member has no live vote.
-- `[strong]` is bold, `[strike]` and `[del]` strike out, and `[noparse]` is code. Only tags quote, so quotation marks and a leading ">" don't. Tags such as `[i]`, `[color]` and `[spoiler]` are ignored.
+- `[strong]` is bold, `[strike]` and `[del]` strike out, and `[noparse]` is code. Code ends only at a closing tag of its own name, and other tags in it do nothing. Only tags quote, so quotation marks and a leading ">" don't. Tags such as `[i]`, `[color]` and `[spoiler]` are ignored.
 - Stretches of bold with only spaces between them are read as one, so `[b]Unvote[/b] [b]Zoo[/b]` gives up the zoo. A line break or anything else between them keeps them apart.
 - A tag never reaches into the next post. A post is unclear if it leaves bold open, has a `[/b]` before any `[b]`, has bold after a quotation, strikeout or code that never closes, or has bold before the end of one that never opened.
 - A tie is reported and not broken. Choices that are level keep the poll's order.

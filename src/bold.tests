@@ -32,6 +32,8 @@ test "tags that leave doubt about a vote are broken" {
   expect found("Zoo[/b]") == "broken"
   expect found("[quote]Which? [b]Zoo[/b]") == "broken"
   expect found("[s]Lyme [b]Zoo[/b]") == "broken"
+  expect found("[code]Lyme [b]Zoo[/b]") == "broken"
+  expect found("[code]Lyme[/noparse] [b]Zoo[/b]") == "broken"
   expect found("Ann said [b]Zoo[/b][/quote] Not me") == "broken"
 }
 
@@ -61,12 +63,17 @@ table tag_name(tag: Tag) -> Str {
 
 fn LoneTag.written(self) -> Text { "[{if @is_closing { "/" } else { "" }}{tag_name(@tag)}]" }
 
-fn written(parts: [Markup]) -> Text {
+fn written(parts: [Markup], is_in_code: Bool = false) -> Text {
   parts
     .map(part => match part {
       :word(number) => " w{number} "
-      :tagged(tag, inner) => "[{tag_name(tag)}]{written(inner)}[/{tag_name(tag)}]"
-      :shown(lone) => "[noparse]{lone.map(each => each.written()).join("Zoo")}[/noparse]"
+      :tagged(tag, inner) =>
+        "[{tag_name(tag)}]{written(inner, is_in_code or tag is :code)}[/{tag_name(tag)}]"
+      :shown(lone) => {
+        // In [code], the [noparse] is itself only shown, so a lone [code] would be unpaired.
+        shown = lone.filter(each => not (is_in_code and each.tag is :code))
+        "[noparse]{shown.map(each => each.written()).join("Zoo")}[/noparse]"
+      }
     })
     .join("")
 }

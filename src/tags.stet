@@ -20,16 +20,38 @@ table tag_named(name: Str) -> Tag? {
   else                     => none
 }
 
-// Decorations are dropped, and brackets that aren't a known tag stay as text.
+// A tag as it's written. `token` is none for a decoration.
+data Written { size: Int, name: Text, token: Token? }
+
+// The tag that began a stretch of code, and how many of that name are open.
+data Code { name: Text = "", depth: Size = 0 }
+
+// Whether the tag is only shown. Bold tags are let through, so that a vote that's lost in code
+// which never closes can be reported.
+fn Code.shows(self, tag: Written) -> Bool {
+  @depth > 0 and tag.name != @name and tag.token is not some(:open(:bold) | :close(:bold))
+}
+
+fn Code.pass(edit self, tag: Written) {
+  match tag.token {
+    some(:open(:code)) => self = Code { name: tag.name, depth: @depth + 1 }
+    some(:close(:code)) if @depth > 0 => @depth -= 1
+    else => {}
+  }
+}
+
+// Decorations are dropped. Brackets that aren't a known tag stay as text, as do tags in code.
 pub fn tokenize(post: Str) -> List<Token> {
-  var tokens = List<Token>(), text_start = 0, at = 0
+  var tokens = List<Token>(), code = Code {}, text_start = 0, at = 0
   while post[at..].find('[') is some(offset) {
     start = at + offset
     at = start + 1
-    (size, token) = read_tag(post[at..]) else continue
+    tag = read_tag(post[at..]) else continue
+    if code.shows(tag) { continue }
+    code.pass(tag)
     if text_start < start { tokens.push(:text(post[text_start..start])) }
-    if token is some(tag) { tokens.push(tag) }
-    at += size
+    if tag.token is some(token) { tokens.push(token) }
+    at += tag.size
     text_start = at
   }
 
@@ -38,8 +60,8 @@ pub fn tokenize(post: Str) -> List<Token> {
   tokens
 }
 
-// Reads what follows a "[". Returns the size of the tag, and its token unless it's a decoration.
-fn read_tag(rest: Str) -> (Int, Token?)? {
+// Reads what follows a "[".
+fn read_tag(rest: Str) -> Written? {
   end = rest.find_in(brackets) else rest.size
   is_complete = rest[end..].starts_with("]")
   size = if is_complete { end + 1 } else { end }
@@ -58,7 +80,7 @@ fn read_tag(rest: Str) -> (Int, Token?)? {
   }
 
   if not is_tag { return none }
-  if decorations.has(name) { return (size, none) }
+  if decorations.has(name) { return Written { size, name, token: none } }
   tag = try tag_named(name)
-  (size, if is_closing { :close(tag) } else { :open(tag) })
+  Written { size, name, token: if is_closing { :close(tag) } else { :open(tag) } }
 }
