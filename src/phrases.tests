@@ -48,6 +48,10 @@ test "a question mark, a thumbs-down or a cross makes any request unclear" {
   expect asked("{request} {each("!", "👍", "✓", "✅")}") == asked(request)
 }
 
+test "a choice that's struck out letter by letter gets no vote" {
+  expect asked("Z\u{336}o\u{336}o\u{336}") == [:unclear(:not_understood)]
+}
+
 test "a question, a refusal or a vote for something unknown is unclear" {
   phrase = each(
     "Zoo?",
