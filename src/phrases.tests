@@ -52,6 +52,37 @@ test "a choice that's struck out letter by letter gets no vote" {
   expect asked("Z\u{336}o\u{336}o\u{336}") == [:unclear(:not_understood)]
 }
 
+fn chars_at(code_points: Str) -> List<Char> {
+  code_points.words().map(
+    hex => Char.of(u32(hex.parse_digits(16) else panic("it's hex"))) else panic("it's a character")
+  )
+}
+
+// These two lists were taken from the characters' names in Unicode 14, and not from the code.
+// They leave out the Greek question mark, which looks like a semicolon, and the invisible one.
+test "no line through a letter leaves a request standing" {
+  request = each("zoo", "unvote", "same as Ann")
+  for line in chars_at("""
+    0334 0335 0336 0337 0338 20d2 20d3 20e0 20e5 20e6 20ea 20eb
+    """) {
+    expect asked("{request}{line}") == [:unclear(:not_understood)]
+    struck = request.char_list().map(letter => "{letter}{line}").join("")
+    expect asked(struck) is [] | [:unclear(_)]
+  }
+}
+
+test "no kind of question mark, cross, thumbs-down or prohibition leaves a request standing" {
+  request = each("zoo", "unvote", "same as Ann")
+  for mark in chars_at("""
+    003f 00bf 055e 061f 1367 1945 203d 2047 2049 2612 2613 26d4 26dd 2715 2716 2717 2718 274c 274e
+    2753 2754 2a7b 2a7c 2b59 2bbd 2cfa 2cfb 2e18 2e2e 2e54 a60f a6f7 fe16 fe56 ff1f 11143 1e95f
+    1f44e 1f593 1f5d9 1f5f4 1f5f5 1f5f6 1f5f7 1f645 1f679 1f67a 1f67b 1f6ab 1f6c7 1f7a8 1f7a9
+    1f7aa 1f7ab 1f7ac 1f7ad 1f7ae 1fbc0 1fbc4
+    """) {
+    expect asked("{request} {mark}") == [:unclear(:not_understood)]
+  }
+}
+
 test "a question, a refusal or a vote for something unknown is unclear" {
   phrase = each(
     "Zoo?",
