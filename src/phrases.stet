@@ -37,8 +37,16 @@ fn is_doubting(phrase: Str, name: Str) -> Bool {
   marks > name_words.sum(word => doubting_marks_in(word))
 }
 
-// These make a phrase a question or a refusal, though they aren't words.
-const doubting_marks = Set.of("?？﹖¿‽⁇⁈⁉❓❔👎❌❎✖✕✗✘×☒🚫⛔".char_list())
+// These make a phrase a question or a refusal, or strike it out, though they aren't words.
+const question_marks = "?？﹖︖¿⸮‽⸘⁇⁈⁉❓❔🙹🙺🙻🯄⩻⩼՞\u{61f}፧᥅⳺⳻⹔꘏꛷𑅃\u{1e95f}"
+const crosses = "❌❎✖✕✗✘×☒☓⛝⭙⮽🗙🗴🗵🗶🗷🞨🞩🞪🞫🞬🞭🞮🯀"
+const refusing_signs = "👎🖓🙅🚫🛇⛔"
+
+const lines_through =
+  "\u{334}\u{335}\u{336}\u{337}\u{338}\u{20d2}\u{20d3}\u{20e0}\u{20e5}" + "\u{20e6}\u{20ea}\u{20eb}"
+
+const doubting_marks =
+  Set.of("{question_marks}{crosses}{refusing_signs}{lines_through}".char_list())
 
 fn doubting_marks_in(text: Str) -> Int { text.chars.filter(c => doubting_marks.has(c)).size }
 
