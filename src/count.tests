@@ -101,3 +101,9 @@ test "words that were put in bold one at a time are read together" {
   expect vote_after(choices, "[b]Lyme[/b]", "[b]not[/b] [b]Zoo[/b]") == "Ann: Lyme #1"
   expect vote_after(choices, "[b]Lyme[/b]", "[b]Zoo[/b][b]?[/b]") == "Ann: Lyme #1"
 }
+
+test "\"+1\" and a price aren't votes for a choice with that number" {
+  choices = ["Zoo", "Formula 1 Karting", "10 Pin Bowling"]
+  second = each("[b]+1[/b]", "[b]-1 karting[/b]", "It's [b]£10[/b] each")
+  expect vote_after(choices, "[b]Zoo[/b]", second) == "Ann: Zoo #1"
+}
