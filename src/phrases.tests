@@ -124,6 +124,22 @@ test "a word of refusal or doubt never gives a vote, wherever it stands" {
   expect asked("same as Ann, {word}") == [:unclear(:unknown_member)]
 }
 
+test "a number votes for the choice that has it, unless it has a sign" (number: u8) {
+  choices = named(["Route {number} Diner"])
+  members = named([])
+  author: Member = "Ann"
+  context = Context { choices, members, author }
+  for plain in ["{number}", "#{number}", "Vote - {number}", "route-{number}", "{number} diner"] {
+    expect requests(plain, context) == [:choose("Route {number} Diner")]
+  }
+
+  for sign in "+ ＋ - − – £ $ €".words() {
+    for signed in ["{sign}{number}", "I vote {sign}{number}!", "({sign}{number}) please"] {
+      expect requests(signed, context) is [] | [:unclear(_)]
+    }
+  }
+}
+
 test "emphasis asks for nothing" {
   expect asked(each("really", "not", "My vote:", "bring a coat", "cancel", "why?", "!!")).is_empty()
 }
