@@ -18,7 +18,7 @@ pub fn requests(phrase: Str, context: Context) -> List<Request> {
     if request is :choose(choice) { context.choices.has(choice) }
   }
 
-  all = words.split(phrase.trim().trim_prefix("+1 "))
+  all = words.split(phrase)
   found = read_words(all, context)
 
   name = if found is [:choose(choice)] { choice[..] } else { "" }

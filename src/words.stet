@@ -4,9 +4,12 @@ import unicode
 // Lower-case words without punctuation or accents, so that "King's Café" is "kings cafe".
 pub fn split(text: Str) -> List<Text> {
   var spaced = ""
-  for c in unicode.nfkd(unicode.fold_full(text)).chars {
+  chars = unicode.nfkd(unicode.fold_full(text)).char_list()
+  for at, c in chars {
     if c == '&' {
       spaced.add(" and ")
+    } else if is_sign(chars, at) {
+      spaced.add(" {c}")
     } else if unicode.is_letter(c) or unicode.is_digit(c) {
       spaced.push_char(unicode.fold_char(c))
     } else if not is_within_word(c) {
@@ -15,6 +18,16 @@ pub fn split(text: Str) -> List<Text> {
   }
 
   spaced.words().map(word => copy word)
+}
+
+// A number keeps its sign, since "+1", "-1" and "£1" aren't choice 1. In "route-1" it's a hyphen.
+fn is_sign(chars: [Char], at: Int) -> Bool {
+  if not (chars.get(at + 1) is some(next) and unicode.is_digit(next)) { return false }
+  if chars[at] is '-' | '−' | '–' {
+    return not (chars[..at].last() is some(c) and (unicode.is_letter(c) or unicode.is_digit(c)))
+  }
+
+  chars[at] == '+' or unicode.category(chars[at]) is :currency_symbol
 }
 
 // Apostrophes, accents and invisible characters are dropped without ending the word.
@@ -27,7 +40,7 @@ fn is_within_word(c: Char) -> Bool {
 const lead_ins = Set.of(split("""
   a actually am and be change changing choice choose definitely for go goes going i id ill im is it
   its lets like make me my now ok okay pick please prefer put so sorry switch switching that
-  the to vote voted votes voting well will with would yes
+  the to vote voted votes voting well will with would yes +1
   """))
 const sign_offs = Set.of(split("""
   again and definitely for gets instead is it me my now please thanks then too vote

@@ -1,11 +1,12 @@
 import ./names { Names }
 
 test split {
-  " KING’S  Café! "           => ["kings", "cafe"]
-  "Cafe\u{301}s"              => ["cafes"]
-  "Science&Industry"          => ["science", "and", "industry"]
-  "@dave_m2\u{a0}Z\u{200b}oo" => ["dave", "m2", "zoo"]
-  "?! 🐘"                     => []
+  " KING’S  Café! "            => ["kings", "cafe"]
+  "Cafe\u{301}s"               => ["cafes"]
+  "Science&Industry"           => ["science", "and", "industry"]
+  "@dave_m2\u{a0}Z\u{200b}oo"  => ["dave", "m2", "zoo"]
+  "+1, me+1 -1 (£5) 10-12 - 3" => ["+1", "me", "+1", "-1", "£5", "10", "12", "3"]
+  "?! 🐘"                      => []
 }
 
 test "the core has no lead-in or sign-off" {
@@ -16,6 +17,7 @@ test "the core has no lead-in or sign-off" {
 
 // Each of these is plainly a vote for the zoo.
 const ways_to_vote: List<Text> = [
+  "+1, the zoo",
   "Actually, I am definitely going for the zoo, thanks",
   "And my new choice is the zoo",
   "Change my vote to the zoo instead, please",
