@@ -107,3 +107,13 @@ test "\"+1\" and a price aren't votes for a choice with that number" {
   second = each("[b]+1[/b]", "[b]-1 karting[/b]", "It's [b]£10[/b] each")
   expect vote_after(choices, "[b]Zoo[/b]", second) == "Ann: Zoo #1"
 }
+
+test "\"same as Mo\" doesn't pick someone's initials over Mohammed" {
+  result = counted([
+    ("Mary Okafor", "[b]Zoo[/b]"),
+    ("Mohammed", "[b]Lyme[/b]"),
+    ("Ann", "[b]same as Mo[/b]"),
+  ])
+  expect result.summary() == "Mary Okafor: Chester Zoo #1, Mohammed: Lyme Park #2"
+  expect result.unclear.map(each => each.doubt) == [:ambiguous(["Mary Okafor", "Mohammed"])]
+}
