@@ -121,3 +121,18 @@ test "a member's whole name beats a longer one, and no name at all is nobody" {
   expect names.members_for(words.split(each("Sam", "Sam, please"))) == ["Sam"]
   expect names.members_for(words.split(each("", "me", "again, thanks"))).is_empty()
 }
+
+test "initials that also begin another name could mean either, for members and choices alike" {
+  letters = "abcdefghijklmnopqrstuvwxyz".char_list()
+  for first in letters {
+    for second in letters {
+      short = "{first}{second}"
+      if words.is_common(short) { continue }
+      (initialled, begun) = ("{first}1x {second}1x", "Mrs {short}1x")
+      expect named([initialled, begun]).members_for([short]) == [initialled, begun]
+      expect named([initialled, begun]).choices_for([short]) == [initialled, begun]
+      expect named([initialled]).members_for([short]) == [initialled]
+      expect named(["{short}1x"]).members_for([short]).is_empty()
+    }
+  }
+}
