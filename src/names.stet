@@ -35,7 +35,7 @@ pub fn Names.choices_for(self, phrase: [Text]) -> List<Text> {
   core = words.core(phrase)
   if not in_full.is_empty() or not core.any(is_telling) { return in_full }
 
-  @names_where(spelling => spelling.is_shortened_to(core))
+  @abbreviated_to(core)
 }
 
 // The choices whose name or nickname is the phrase, apart from any lead-in and sign-off.
@@ -64,7 +64,20 @@ pub fn Names.members_for(self, phrase: [Text]) -> List<Text> {
   by_words = @names_where(spelling => name.all(word => spelling.words.has(word)))
   if not by_words.is_empty() { return by_words }
 
-  @names_where(spelling => spelling.is_shortened_to(name))
+  @abbreviated_to(name)
+}
+
+fn Names.abbreviated_to(self, phrase: [Text]) -> List<Text> {
+  claim every name in result { @has(name) }
+
+  // "Mo" is too short to name Mohammed, but while he's there it can't be taken for Mary Okafor.
+  if phrase is [word] and is_telling(word) and @spellings.any(each => each.initials.has(word)) {
+    return @names_where(spelling => {
+      spelling.initials.has(word) or spelling.words.any(whole => is_short_for(word, whole))
+    })
+  }
+
+  @names_where(spelling => spelling.is_shortened_to(phrase))
 }
 
 fn Names.exactly(self, phrase: [Text]) -> List<Text> {
@@ -92,10 +105,8 @@ fn Names.names_where(self, fits: fn(Spelling) -> Bool) -> List<Text> {
 
 fn is_telling(word: Str) -> Bool { not words.is_common(word) }
 
-// Either the initials, or some of the words in order, each whole or cut short.
+// Some of the words in order, each whole or cut short.
 fn Spelling.is_shortened_to(self, phrase: [Text]) -> Bool {
-  if phrase is [word] and @initials.has(word) and is_telling(word) { return true }
-
   var matched = 0
   for whole in @words {
     if matched < phrase.size and is_short_for(phrase[matched], whole) { matched += 1 }
