@@ -6,6 +6,10 @@ SPEC.md is a short brief. These are the decisions that the owner is most likely 
 - **What does the forum export?** No format is given, so the thread is a text file with a heading for each post and the post's text indented below it. The indent stops a member from forging a heading.
 - **Does the last vote in a post win?** No. A post that puts two different choices in bold is unclear, since "Zoo or Lyme" and "Zoo, no, Lyme" look alike, and an opening post may list every choice.
 - **Does the chat next to the bold matter?** No, so `How about [b]Zoo[/b]?` and `not [b]Zoo[/b]` are votes for the zoo. Reading it would also make `Can I have [b]Zoo[/b]?` unclear.
+- **Should a bare abbreviation vote?** It does, so a bold "PS" is a vote for Peak Safari, and "10" for 10 Pin Bowling. The alternative is to ask for "vote" beside anything but a name or nickname.
+- **Does the forum quote or strike out in other ways?** It's taken not to. Bold after a leading ">", between `~~` or in a tag that isn't listed below, such as `[strikethrough]` or `[blockquote]`, votes.
+- **Does a strikeout end with the quotation that it began in?** No, it runs on to its `[/s]`. So if a reply splits someone's strikeout between two quotations, a vote between them is taken as struck out, and isn't listed.
+- **Is an author whose name is someone's nickname that member?** Yes. If the poll has `Dave Jones = Dave`, and another account is called Dave, the two share one vote. The alternative is to use nicknames only in "same as".
 - **Who is a member?** Anyone who posts. The poll file only lists members to give them nicknames.
 - **Is a post at the very minute of the deadline in time?** Yes.
 
@@ -20,14 +24,14 @@ SPEC.md is a short brief. These are the decisions that the owner is most likely 
 ## Other rules
 - Posts take effect in the order of their numbers, and each is judged late or not by its own time. Times have no zone, so a deadline shouldn't fall in the hour that repeats when the clocks go back.
 - An edited post counts as it now reads, at the time in its heading.
-- Authors are one member if their names differ only in case or spacing, or if the poll lists one as a nickname of the other. No name or nickname can be listed for two members, or for two choices.
+- Authors are one member if their names differ only in case or in the spaces between the same words, or if the poll lists one as a nickname of the other. No name or nickname can be listed for two members, or for two choices.
 - In a vote, case, accents and punctuation are ignored, and "&" is "and". A number keeps its sign, so "+1", "-1" and "£1" never name a choice 1. A question mark, a thumbs-down, a cross, a no-entry sign or a line through a letter (Z̶o̶o̶) makes it unclear, unless it's written as part of the choice's own name.
 - A name or nickname in full, with or without its leading "the" or "a", beats an abbreviation. An abbreviation needs a whole word, the first three letters of one, or the initials. Initials that also begin another name, as "Mo" does for Mary Okafor and Mohammed, are ambiguous. A common word such as "not" or "can" never abbreviates a choice. Misspellings aren't guessed at.
 - Only set words may surround a choice, such as "I vote for" and "please" (src/words.stet). With any others, bold text that mentions a choice or says "vote" is unclear. "Down" is one only in "me down" and "down for", so "down with the zoo" is unclear. "New" is one only before "vote", "choice" or "pick".
 - A post takes effect whole or not at all. It may withdraw and then vote, or give the same choice twice, as in "Zoo, same as Ann". Voting and then withdrawing is unclear.
 - A member who repeats their vote is listed with the later post.
 - A withdrawal that names a choice is unclear unless that's the member's live vote. One that names none is listed even if they had no vote. "Withdraw vote: Zoo" and "Unvote, my vote: Zoo" name the choice that's given up, while "Unvote, vote: Zoo" and "Withdraw and vote Zoo" vote for it. A phrase that gives up a choice and votes for it too is unclear.
-- "Same as" can name anyone else who is listed or has already posted. A whole word of a name beats the start of one, so "Ann" is Ann Lee before Anne Roy. It's unclear if that member has no live vote.
+- "Same as" can name anyone else who is listed or has already posted. A whole word of a name beats the start of one, so "Ann" is Ann Lee before Anne Roy. It's unclear if that member has no live vote, or if the name fits only the author best, as when the account "Dave" writes "same as Dave".
 - `[strong]` is bold, `[strike]` and `[del]` strike out, and `[noparse]` is code. Code ends only at a closing tag of its own name, and other tags in it do nothing. Only tags quote, so quotation marks and a leading ">" don't. Tags such as `[i]`, `[color]` and `[spoiler]` are ignored.
 - Stretches of bold with only spaces between them are read as one, so `[b]Unvote[/b] [b]Zoo[/b]` gives up the zoo. A line break or anything else between them keeps them apart.
 - A tag never reaches into the next post. A post is unclear if it leaves bold open, has a `[/b]` before any `[b]`, has bold after a quotation, strikeout or code that never closes, or has bold before the end of one that never opened.

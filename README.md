@@ -69,13 +69,15 @@ close. It doesn't cover changing a tag there, since a stray one can make the pos
 **The tally's text** is proved to be one `[quote]` with no tags inside but `[b]` and `[u]`, whatever
 the title, the names and the posts hold. That it then casts no vote when it's posted is tested.
 
-**The two files** are proved to be refused if a choice's name is listed twice, or if the posts'
-numbers don't rise.
+**The two files**, once they're accepted, are proved to give choices with different names, and posts
+whose numbers rise. That a file with a repeat is refused, and not just read without it, is tested.
 
 Only tested:
-- the rest of reading the files, recognizing tags, finding the bold text and noticing stray tags
+- the rest of reading the files, recognizing tags and those that are only shown as code, finding the
+  bold text and noticing stray tags
 - telling members apart, including that a later namesake doesn't affect an earlier "same as"
-- what a phrase or an abbreviation means, such as that a refusal or a question isn't a vote
+- what a phrase or an abbreviation means, such as that a refusal, a question or a word that fits two
+  choices isn't a vote
 - the verdict, the reason that's given for an unclear post, the list of other bold text, the order
   of supporters, withdrawals and level choices, and the tally's wording
 
