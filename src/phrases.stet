@@ -43,7 +43,7 @@ const crosses = "❌❎✖✕✗✘×☒☓⛝⭙⮽🗙🗴🗵🗶🗷🞨🞩
 const refusing_signs = "👎🖓🙅🚫🛇⛔"
 
 const lines_through =
-  "\u{334}\u{335}\u{336}\u{337}\u{338}\u{20d2}\u{20d3}\u{20e0}\u{20e5}" + "\u{20e6}\u{20ea}\u{20eb}"
+  "\u{334}\u{335}\u{336}\u{337}\u{338}\u{20d2}\u{20d3}\u{20e0}\u{20e5}\u{20e6}\u{20ea}\u{20eb}"
 
 const doubting_marks =
   Set.of("{question_marks}{crosses}{refusing_signs}{lines_through}".char_list())
