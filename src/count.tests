@@ -9,8 +9,8 @@ const poll_text = """
   """
 
 // Counts posts that are given as (author, text), which are numbered from 1 and are all in time.
-fn counted(posts: [(Str, Str)]) -> Count {
-  poll = poll_file.parse(poll_text) catch _ { panic("the poll is valid") }
+fn counted(posts: [(Str, Str)], text_of_poll: Str = poll_text) -> Count {
+  poll = poll_file.parse(text_of_poll) catch _ { panic("the poll is valid") }
   var numbered = List<Post>()
   for index, (author, text) in posts {
     numbered.push(Post {
@@ -116,4 +116,53 @@ test "\"same as Mo\" doesn't pick someone's initials over Mohammed" {
   ])
   expect result.summary() == "Mary Okafor: Chester Zoo #1, Mohammed: Lyme Park #2"
   expect result.unclear.map(each => each.doubt) == [:ambiguous(["Mary Okafor", "Mohammed"])]
+}
+
+type Account = ann | bob | cat | dan | eve
+type Listed = ann | bob
+type Role = unlisted | nickname_of(Listed) | second_account_of(Listed)
+type Outing = zoo | lyme | tatton
+
+// What the poll says of the names Cat, Dan and Eve. Ann and Bob are always listed as members.
+data Roles { cat: Role, dan: Role, eve: Role }
+
+fn Roles.of(self, account: Account) -> Role {
+  match account {
+    :ann | :bob => :unlisted
+    :cat => @cat
+    :dan => @dan
+    :eve => @eve
+  }
+}
+
+fn Roles.poll_text(self) -> Text {
+  var text: Text = poll_text
+  for member in Listed.all {
+    nicknames = Account.all.filter_map(account => match @of(account) {
+      :nickname_of(owner) if owner == member => some("{account.name}")
+      :second_account_of(owner) if owner == member => some("@{account.name}")
+      else => none
+    })
+
+    text.add("\nmember: {member.name}")
+    if not nicknames.is_empty() { text.add(" = {nicknames.join(", ")}") }
+  }
+
+  text
+}
+
+// A post with no outing withdraws.
+test "each person has the one vote that their own accounts last gave, whatever the nicknames" (
+  roles: Roles,
+  posts: List<(Account, Outing?)>,
+) {
+  var written = List<(Text, Text)>(), expected = Map<Member, Int>()
+  for index, (account, outing) in posts {
+    written.push((account.name, "[b]{outing?.name else "unvote"}[/b]"))
+    person = if roles.of(account) is :second_account_of(owner) { owner.name } else { account.name }
+    if outing is none { _ = expected.swap_remove(person) } else { expected[person] = index + 1 }
+  }
+
+  result = counted(written.map(((author, text)) => (author[..], text[..])), roles.poll_text())
+  expect Map.of(result.ballots.live.values(), vote => (vote.member, vote.post)) == expected
 }

@@ -6,14 +6,16 @@ pub const poll_text = """
   choice: Chester Zoo
   choice: Lyme Park = Pemberley
   choice: Tatton Park
-  member: Ann Lee = Nan
-  member: Robert = Bob
+  member: Ann Lee = @Nan
+  member: Robert = Bob, @rob52
   """
 
-// Cat isn't in the poll, so nobody can name her until she has posted.
+// Cat isn't in the poll, so nobody can name her until she has posted. Nor is Bob, whose name is
+// also Robert's nickname.
 table Person | full_name: Str | other_name: Str {
   ann        | "Ann Lee"      | "nan"
-  bob        | "Robert"       | "Bob"
+  robert     | "Robert"       | "rob52"
+  bob        | "Bob"          | "bob"
   cat        | "Cat"          | "CAT"
 }
 
@@ -94,10 +96,20 @@ fn Club.name(self, person: Person) -> Text { @names[Int(person)] else panic("the
 
 fn Club.outing_of(self, person: Person) -> Outing? { @positions[Int(person)].outing }
 
-fn Club.wanted(self, request: Request) -> Outing? {
+// Everyone whom the author could mean by "same as" this name.
+fn Club.meant(self, name: Name, author: Person) -> List<Person> {
+  called: List<Person> = if name.person is :bob { [:robert, :bob] } else { [name.person] }
+  called.filter(person => person != author and @names[Int(person)] is not none)
+}
+
+fn Club.copied(self, request: Request, author: Person) -> Person? {
+  if request is :same_as(name) and @meant(name, author) is [other] { other } else { none }
+}
+
+fn Club.wanted(self, request: Request, author: Person) -> Outing? {
   match request {
     :vote(outing) => outing
-    :same_as(other) => @outing_of(other.person)
+    :same_as(_) => @outing_of(try @copied(request, author))
     :withdraw(_) | :ambiguous | :refusal => none
   }
 }
@@ -111,27 +123,30 @@ fn Club.doubt(self, post: Post) -> Text? {
     match request {
       :ambiguous => return "could mean Lyme Park or Tatton Park"
       :refusal => return "doesn't plainly name one choice"
-      :same_as(other) if other.person == author or @names[Int(other.person)] is none =>
-        return "doesn't name another member"
-      :same_as(other) if @outing_of(other.person) is none =>
-        return "{@name(other.person)} had no vote to copy"
+      :same_as(name) => match @meant(name, author) {
+        [] => return "doesn't name another member"
+        [other] => if @outing_of(other) is none { return "{@name(other)} had no vote to copy" }
+        else => return "could mean Robert or {@name(:bob)}"
+      }
       :withdraw(some(outing)) if @outing_of(author) != outing =>
         return "had no vote for {outing.full_name} to withdraw"
-      :vote(_) | :same_as(_) | :withdraw(_) => {}
+      :vote(_) | :withdraw(_) => {}
     }
 
-    earlier = post.requests[..at].filter_map(each => @wanted(each))
-    if earlier.any(outing => @wanted(request) != outing) { return "asks for different things" }
+    earlier = post.requests[..at].filter_map(each => @wanted(each, author))
+    if earlier.any(outing => @wanted(request, author) != outing) {
+      return "asks for different things"
+    }
   }
 
   none
 }
 
 fn Club.position_after(self, post: Post, number: Int) -> Position {
-  vote = post.requests.first_where(request => @wanted(request) is not none)
+  author = post.author.person
+  vote = post.requests.first_where(request => @wanted(request, author) is not none)
     else return Position { number }
-  copied: Person? = if vote is :same_as(other) { other.person } else { none }
-  Position { number, outing: @wanted(vote), copied }
+  Position { number, outing: @wanted(vote, author), copied: @copied(vote, author) }
 }
 
 // The members whose latest clear post is for this outing, or withdraws, in the order of those
@@ -200,7 +215,11 @@ fn section(title: Str, items: [Text], separator: Str) -> Text {
 }
 
 pub fn tally_text(posts: [Post]) -> Text {
-  var club = Club { positions: List.filled(3, Position {}), names: ["Ann Lee", "Robert", none] }
+  var club = Club {
+    positions: List.filled(4, Position {}),
+    names: ["Ann Lee", "Robert", none, none],
+  }
+
   var unclear = List<Unclear>(), late = List<Text>(), emphasis = List<Text>()
   var extent = "No posts to count."
   for index, post in posts {
