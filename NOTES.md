@@ -9,7 +9,6 @@ SPEC.md is a short brief. These are the decisions that the owner is most likely 
 - **Should a bare abbreviation vote?** It does, so a bold "PS" is a vote for Peak Safari, and "10" for 10 Pin Bowling. The alternative is to ask for "vote" beside anything but a name or nickname.
 - **Does the forum quote or strike out in other ways?** It's taken not to. Bold after a leading ">", between `~~` or in a tag that isn't listed below, such as `[strikethrough]` or `[blockquote]`, votes.
 - **Does a strikeout end with the quotation that it began in?** No, it runs on to its `[/s]`. So if a reply splits someone's strikeout between two quotations, a vote between them is taken as struck out, and isn't listed.
-- **Is an author whose name is someone's nickname that member?** Yes. If the poll has `Dave Jones = Dave`, and another account is called Dave, the two share one vote. The alternative is to use nicknames only in "same as".
 - **Who is a member?** Anyone who posts. The poll file only lists members to give them nicknames.
 - **Is a post at the very minute of the deadline in time?** Yes.
 
@@ -20,11 +19,14 @@ SPEC.md is a short brief. These are the decisions that the owner is most likely 
 4. "Same as" gives me the other member's choice at that moment. Nothing that anyone else posts later changes my vote.
 5. My latest clear vote or withdrawal up to the deadline is the one that counts, and nothing after the deadline does.
 6. Posting the tally in the thread never casts a vote.
+7. Only a post from one of my own accounts changes my vote, whatever nicknames I have.
+8. However many of my listed accounts I post from, I have at most one live vote.
 
 ## Other rules
 - Posts take effect in the order of their numbers, and each is judged late or not by its own time. Times have no zone, so a deadline shouldn't fall in the hour that repeats when the clocks go back.
 - An edited post counts as it now reads, at the time in its heading.
-- Authors are one member if their names differ only in case or in the spaces between the same words, or if the poll lists one as a nickname of the other. No name or nickname can be listed for two members, or for two choices.
+- Authors are one member if their names differ only in case or in the spaces between the same words, or if the poll lists them as one member's name and `@` nicknames. No name or nickname can be listed for two members, or for two choices, and none can be blank. The `@` isn't part of a member's nickname for either check.
+- Once an author whose name is another member's plain nickname has posted, "same as" that name is unclear from anyone else. From one of the two, it means the other.
 - In a vote, case, accents and punctuation are ignored, and "&" is "and". A number keeps its sign, so "+1", "-1" and "£1" never name a choice 1. A question mark, a thumbs-down, a cross, a no-entry sign or a line through a letter (Z̶o̶o̶) makes it unclear, unless it's written as part of the choice's own name.
 - A name or nickname in full, with or without its leading "the" or "a", beats an abbreviation. An abbreviation needs a whole word, the first three letters of one, or the initials. Initials that also begin another name, as "Mo" does for Mary Okafor and Mohammed, are ambiguous. A common word such as "not" or "can" never abbreviates a choice. Misspellings aren't guessed at.
 - Only set words may surround a choice, such as "I vote for" and "please" (src/words.stet). With any others, bold text that mentions a choice or says "vote" is unclear. "Down" is one only in "me down" and "down for", so "down with the zoo" is unclear. "New" is one only before "vote", "choice" or "pick".

@@ -19,7 +19,11 @@ line that starts with `#` is a comment. Members only need listing if they have n
     deadline: 2027-03-12 20:00
     choice: Chester Zoo
     choice: Lyme Park = Pemberley
-    member: Margaret Okafor = Mags, Peggy
+    member: Margaret Okafor = Mags, Peggy, @mags1952
+
+List members by their account names. A plain nickname serves only in "same as", so an author called
+Peggy is someone else. One with a leading `@` is also a second account: posts from mags1952 are
+Margaret's, and she still has just one vote.
 
 In the thread, each post is a heading at the left margin, with its text indented below it. Post
 numbers have to rise. Write the times and the deadline as the forum's clock shows them.

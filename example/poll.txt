@@ -6,4 +6,4 @@ choice: Lyme Park = Pemberley
 choice: Tatton Park
 choice: Science and Industry Museum = MOSI
 
-member: Margaret Okafor = Mags, Peggy
+member: Margaret Okafor = Mags, Peggy, @mags1952

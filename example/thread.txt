@@ -15,7 +15,7 @@
 #5 Siobhan, 2027-03-03 08:05
   [s][b]Tatton[/b][/s] [b]Pemberley, please![/b]
 
-#6 Margaret Okafor, 2027-03-05 19:30
+#6 mags1952, 2027-03-05 19:30
   The giraffe has won me over. [b]Changing my vote to the zoo[/b]
 
 #7 Priya, 2027-03-08 13:12

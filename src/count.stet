@@ -132,7 +132,7 @@ type Roll { by_account: Map<Text, Member>, names: Names }
 fn Roll.new(listed: [Named]) -> Roll {
   var by_account = Map<Text, Member>()
   for member in listed {
-    for spelling in member.spellings() { by_account[account_key(spelling)] = member.name }
+    for account in member.accounts() { by_account[account_key(account)] = member.name }
   }
 
   Roll { by_account, names: names_of(listed) }

@@ -5,7 +5,7 @@ const poll_text = """
   choice: Chester Zoo
   choice: Lyme Park = Pemberley
   choice: Tatton Park
-  member: Margaret = Mags
+  member: Margaret = @Mags
   """
 
 // Counts posts that are given as (author, text), which are numbered from 1 and are all in time.
@@ -26,7 +26,7 @@ fn Count.summary(self) -> Text {
   @ballots.live.map((member, vote) => "{member}: {vote.choice} #{vote.post}").join(", ")
 }
 
-test "a member is the same in any case, spacing or nickname" {
+test "a member is the same in any case, spacing or listed account" {
   result = counted([
     ("mags", "[b]Zoo[/b]"),
     ("Ann Lee", "[b]Zoo[/b]"),
@@ -50,6 +50,17 @@ test "a namesake only makes \"same as\" ambiguous once they have posted" {
   ])
   expect result.summary() == "Dave Jones: Chester Zoo #1, Ann: Chester Zoo #2"
   expect result.unclear.map(each => each.doubt) == [:ambiguous(["Dave Jones", "Dave Smith"])]
+}
+
+test "a member and the author who has their nickname each mean the other by it" {
+  posts = [
+    ("Dave Jones", "[b]same as Dave[/b]"),
+    ("dave", "[b]Zoo[/b]"),
+    ("Dave Jones", "[b]same as Dave[/b]"),
+  ]
+  result = counted(posts, "{poll_text}\nmember: Dave Jones = Dave")
+  expect result.summary() == "dave: Chester Zoo #2, Dave Jones: Chester Zoo #3"
+  expect result.unclear.map(each => each.doubt) == [:unknown_member]
 }
 
 test "unclear posts and emphasis are kept apart, and neither changes a vote" {

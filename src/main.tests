@@ -71,17 +71,18 @@ test "posting the tally changes only how far it has counted" with scenarios {
   })
 }
 
+const two_choices = "deadline: 2027-03-12 20:00\nchoice: Chester Zoo\nchoice: Lyme Park\n"
+
 // What's printed below the deadline, without the blank lines, for posts that are given as (author,
-// text). The poll offers Chester Zoo and Lyme Park.
+// text).
 fn tally_lines(posts: [(Str, Str)], rest_of_poll: Str = "") -> List<Text> {
-  poll = "deadline: 2027-03-12 20:00\nchoice: Chester Zoo\nchoice: Lyme Park\n{rest_of_poll}"
   var thread_text = "", printed = ""
   for index, (author, text) in posts {
     thread_text.add("#{index + 1} {author}, 2027-03-01 09:00\n  {text}\n")
   }
 
   scenarios.run(main, autostart: false, () => {
-    write_file("poll", poll)
+    write_file("poll", "{two_choices}{rest_of_poll}")
     run = run_command("poll", input: thread_text)
     expect run.exit_code == 0 and run.stderr == ""
     printed = run.stdout
@@ -118,4 +119,28 @@ test "a namesake can't withdraw a member's vote, but can copy it" with scenarios
     "[b]Chester Zoo: 0 votes[/b]",
     "In the lead: Lyme Park, with 2 of 2 votes.",
   ]
+}
+
+test "a member has one vote from all of their listed accounts" with scenarios {
+  posts = [
+    ("Margaret Okafor", "[b]Zoo[/b]"),
+    ("Tom", "[b]same as Mags[/b]"),
+    ("MAGS1952", "On the tablet now. [b]Lyme[/b]"),
+    ("Priya", "[b]same as mags1952[/b]"),
+  ]
+  expect tally_lines(posts, "member: Margaret Okafor = Mags, @mags1952") == [
+    "[b]Lyme Park: 2 votes[/b] - Margaret Okafor (#3), Priya (#4, same as Margaret Okafor)",
+    "[b]Chester Zoo: 1 vote[/b] - Tom (#2, same as Margaret Okafor)",
+    "In the lead: Lyme Park, with 2 of 3 votes.",
+  ]
+}
+
+test "a nickname can't be one member's and another's account" with scenarios {
+  scenarios.run(main, autostart: false, () => {
+    write_file("poll", "{two_choices}member: Dave Jones = Dave\nmember: David Roy = @dave\n")
+    expect run_command("poll", input: "") == CommandResult {
+      exit_code: 1,
+      stderr: "votes: poll:5: \"dave\" already stands for Dave Jones\n",
+    }
+  })
 }

@@ -3,9 +3,15 @@ import unicode
 import ./input { Mistake }
 import ./words
 
-pub data Named { name: Text, nicknames: List<Text> }
+pub data Named {
+  name: Text,
+  nicknames: List<Text>,
+  other_accounts: List<Text> = [],  // those of a member's nicknames that they also post under
+}
 
 pub fn Named.spellings(self) -> List<Text> { [@name] + @nicknames }
+
+pub fn Named.accounts(self) -> List<Text> { [@name] + @other_accounts }
 
 pub data Poll { title: Text, deadline: Moment, choices: List<Named>, members: List<Named> }
 
@@ -35,8 +41,8 @@ pub fn parse(file: [u8]) -> Poll {
         message: "there's already a deadline",
       }
       "deadline" => deadline = parse_deadline(value, line)
-      "choice" => choices.add(value, line, choice_key)
-      "member" => members.add(value, line, account_key)
+      "choice" => choices.add(parse_named(value), line, choice_key)
+      "member" => members.add(parse_member(value), line, account_key)
       else => fail Mistake { line, message: "expected title:, deadline:, choice: or member:" }
     }
   }
@@ -58,6 +64,31 @@ fn parse_deadline(text: Str, line: Int) -> Moment {
     else fail Mistake { line, message: "expected a date and time such as {input.time_example}" }
 }
 
+// Reads "Name" or "Name = nickname, nickname".
+fn parse_named(entry: Str) -> Named {
+  (name, after) = entry.cut('=')
+  nicknames: List<Text> = if after is some(list) {
+    list.split(',').map(each => copy unicode.trim(each))
+  } else {
+    []
+  }
+
+  Named { name: unicode.trim(name), nicknames }
+}
+
+// A leading "@" marks a nickname as an account of the member's, and isn't part of it.
+fn parse_member(entry: Str) -> Named {
+  written = parse_named(entry)
+  var member = Named { name: written.name, nicknames: [] }
+  for each in written.nicknames {
+    nickname = unicode.trim(each.trim_prefix("@"))
+    member.nicknames.push(nickname)
+    if each.starts_with("@") { member.other_accounts.push(nickname) }
+  }
+
+  member
+}
+
 // Two authors are one member if their names differ only in case or spacing. Punctuation counts,
 // since "dave_m" and "Dave M" can be different accounts.
 pub fn account_key(name: Str) -> Text { unicode.words(unicode.name_key(name)).join(" ") }
@@ -71,19 +102,11 @@ spec fn Listing.is_sound(self, key_of: fn(Str) -> Text) -> Bool {
   are_distinct(@all) and every named in @all { @owners.has(key_of(named.name)) }
 }
 
-// Adds "Name" or "Name = nickname, nickname". No spelling can belong to two entries.
-fn Listing.add(edit self, entry: Str, line: Int, key_of: fn(Str) -> Text) {
+// No spelling can belong to two entries.
+fn Listing.add(edit self, named: Named, line: Int, key_of: fn(Str) -> Text) {
   claim if succeeds and (old self).is_sound(key_of) { @is_sound(key_of) }
 
-  (before, after) = entry.cut('=')
-  name = unicode.trim(before)
-  nicknames: List<Text> = if after is some(list) {
-    list.split(',').map(each => copy unicode.trim(each))
-  } else {
-    []
-  }
-
-  named = Named { name, nicknames }
+  name = named.name
   spellings = named.spellings()
   for at, spelling in spellings {
     invariant at == 0 or not @owners.has(key_of(name))

@@ -38,3 +38,22 @@ test "no spelling stands for two choices or two members" {
     == `3: "Animals" already stands for Chester Zoo`
   expect mistake_in("{start}member: Ann\nmember: Anne = ANN") == `4: "ANN" already stands for Ann`
 }
+
+test "a leading @ marks a member's other account, and means nothing for a choice" {
+  poll = parse("{start}choice: Lyme = @hall\nmember: @Margaret = Mags, @mags, @ Peg, m@home")
+  expect poll.choices[1] == Named { name: "Lyme", nicknames: ["@hall"] }
+  expect poll.members[0] == Named {
+    name: "@Margaret",
+    nicknames: ["Mags", "mags", "Peg", "m@home"],
+    other_accounts: ["mags", "Peg"],
+  }
+}
+
+test "the @ hides neither a repeated nickname nor a blank one" {
+  first = each("Dave Jones = Dave", "Dave Jones = @Dave")
+  second = each("David Roy = @dave", "David Roy = dave", "dave")
+  expect mistake_in("{start}member: {first}\nmember: {second}")
+    == `4: "dave" already stands for Dave Jones`
+  expect mistake_in("{start}member: Ann = {each("@", "@ , Nan")}")
+    == "3: a name or nickname has no letters or digits"
+}
