@@ -144,3 +144,25 @@ test "a nickname can't be one member's and another's account" with scenarios {
     }
   })
 }
+
+test "a vote between the halves of someone's strikeout is listed as unclear" with scenarios {
+  posts = [
+    ("Bob", "[b]Zoo[/b]"),
+    (
+      "Bob",
+      "[quote=Ann][s]It's shut.[/quote] [b]Lyme[/b] then. [quote=Ann]So is the cafe.[/s][/quote]",
+    ),
+    (
+      "Tom",
+      "[quote=Ann][s]It's shut.[/quote] Shame. [quote=Ann][b]Lyme[/b][/s][/quote] [b]Zoo[/b]",
+    ),
+    ("Priya", "[s][quote=Ann]It's shut.[/quote] [b]Zoo[/b][/s] [b]Lyme[/b]"),
+  ]
+  expect tally_lines(posts) == [
+    "[b]Chester Zoo: 2 votes[/b] - Bob (#1), Tom (#3)",
+    "[b]Lyme Park: 1 vote[/b] - Priya (#4)",
+    "In the lead: Chester Zoo, with 2 of 3 votes.",
+    "[u]Unclear votes[/u]",
+    "Bob (#2): the post's tags don't pair up. The vote for Chester Zoo in #1 stands.",
+  ]
+}
