@@ -36,7 +36,16 @@ fn Depths.pass(edit self, token: Token) {
   }
 }
 
-pub fn find(post: Str) -> Bold { read_bold(own_tokens(tokenize(post))) }
+pub fn find(post: Str) -> Bold {
+  spec tokens = tokenize(post)
+
+  // Where the author's own tags make text bold and don't strike it out, it's read or reported.
+  claim every at in 0..=tokens.size {
+    if is_own_bold(tokens[..at]) { not is_covered(tokens[..at]) or result.is_broken }
+  }
+
+  read_bold(own_tokens(tokenize(post)))
+}
 
 // Some stretch at the end of `before` opens the tag more often than it closes it.
 spec fn is_inside(before: [Token], tag: Tag) -> Bool {
@@ -49,6 +58,21 @@ spec fn surplus(tokens: [Token], tag: Tag) -> Int {
 
 spec fn is_covered(before: [Token]) -> Bool {
   is_inside(before, :quote) or is_inside(before, :strike) or is_inside(before, :code)
+}
+
+spec fn is_quoted(before: [Token]) -> Bool { is_inside(before, :quote) or is_inside(before, :code) }
+
+// What's outside every quotation and all code.
+spec fn unquoted(tokens: [Token]) -> [Token] {
+  last = tokens.last() else return []
+  before = tokens[..tokens.size - 1]
+  if is_quoted(before) { unquoted(before) } else { unquoted(before) + [last] }
+}
+
+spec fn is_own_bold(before: [Token]) -> Bool {
+  not is_quoted(before)
+    and is_inside(unquoted(before), :bold)
+    and not is_inside(unquoted(before), :strike)
 }
 
 // Every tag, and the text that isn't quoted, struck out or code.

@@ -132,3 +132,33 @@ test "anything that shows between two stretches of bold keeps them apart" {
   between = each(", ", " or ", "\n", " \n  ", "[s][/s]", " [quote][b]Hall[/b][/quote] ")
   expect found("[b]Zoo[/b]{between}[b]Lyme[/b]") == "Zoo|Lyme"
 }
+
+// A reply whose own tags pair up. Its quotations were cut anywhere, so theirs needn't.
+type Reply = vote(u8) | quoted(Cut) | struck(List<Reply>)
+
+table Cut | text: Str {
+  start   | "[s]It's shut."
+  end     | "So is the cafe.[/s]"
+  whole   | "[s][b]Zoo[/b][/s]"
+  between | "shut.[/s] Try [s][b]the"
+  nested  | "[quote][del]It's shut.[/quote]"
+}
+
+fn reply_text(parts: [Reply]) -> Text {
+  parts
+    .map(part => match part {
+      :vote(number) => "[b]w{number}[/b],"
+      :quoted(cut) => "[quote]{cut.text}[/quote]"
+      :struck(inner) => "[s]{reply_text(inner)}[/s]"
+    })
+    .join("")
+}
+
+test "whatever is struck out in the quotations, a reply keeps its own bold or is broken" (
+  parts: List<Reply>,
+) {
+  bold = find(reply_text(parts))
+  for part in parts {
+    if part is :vote(number) { expect bold.is_broken or bold.phrases.has("w{number}") }
+  }
+}
