@@ -8,7 +8,6 @@ SPEC.md is a short brief. These are the decisions that the owner is most likely 
 - **Does the chat next to the bold matter?** No, so `How about [b]Zoo[/b]?` and `not [b]Zoo[/b]` are votes for the zoo. Reading it would also make `Can I have [b]Zoo[/b]?` unclear.
 - **Should a bare abbreviation vote?** It does, so a bold "PS" is a vote for Peak Safari, and "10" for 10 Pin Bowling. The alternative is to ask for "vote" beside anything but a name or nickname.
 - **Does the forum quote or strike out in other ways?** It's taken not to. Bold after a leading ">", between `~~` or in a tag that isn't listed below, such as `[strikethrough]` or `[blockquote]`, votes.
-- **Does a strikeout end with the quotation that it began in?** No, it runs on to its `[/s]`. So if a reply splits someone's strikeout between two quotations, a vote between them is taken as struck out, and isn't listed.
 - **Who is a member?** Anyone who posts. The poll file only lists members to give them nicknames.
 - **Is a post at the very minute of the deadline in time?** Yes.
 
@@ -21,6 +20,7 @@ SPEC.md is a short brief. These are the decisions that the owner is most likely 
 6. Posting the tally in the thread never casts a vote.
 7. Only a post from one of my own accounts changes my vote, whatever nicknames I have.
 8. However many of my listed accounts I post from, I have at most one live vote.
+9. A strikeout that began in something I quoted never hides my own bold vote without the tally listing my post.
 
 ## Other rules
 - Posts take effect in the order of their numbers, and each is judged late or not by its own time. Times have no zone, so a deadline shouldn't fall in the hour that repeats when the clocks go back.
@@ -37,5 +37,6 @@ SPEC.md is a short brief. These are the decisions that the owner is most likely 
 - `[strong]` is bold, `[strike]` and `[del]` strike out, and `[noparse]` is code. Code ends only at a closing tag of its own name, and other tags in it do nothing. Only tags quote, so quotation marks and a leading ">" don't. Tags such as `[i]`, `[color]` and `[spoiler]` are ignored.
 - Stretches of bold with only spaces between them are read as one, so `[b]Unvote[/b] [b]Zoo[/b]` gives up the zoo. A line break or anything else between them keeps them apart.
 - A tag never reaches into the next post. A post is unclear if it leaves bold open, has a `[/b]` before any `[b]`, has bold after a quotation, strikeout or code that never closes, or has bold before the end of one that never opened.
+- A strikeout that began in a quotation runs on to its `[/s]`. While it's open, bold outside every quotation and all code makes the post unclear. A `[/s]` closes the latest strikeout, but the post is also unclear if its bold is struck out and wouldn't be by the author's tags alone.
 - A tie is reported and not broken. Choices that are level keep the poll's order.
 - The tally is wrapped in `[quote]`. In it, square brackets in names and excerpts become round ones, and excerpts stop at 60 characters.

@@ -23,10 +23,12 @@ fn Depths.of(self, tag: Tag) -> edit Size {
   }
 }
 
-fn Depths.is_hidden(self) -> Bool { @quote > 0 or @strike > 0 or @code > 0 }
+fn Depths.is_quoted(self) -> Bool { @quote > 0 or @code > 0 }
+
+fn Depths.is_hidden(self) -> Bool { @is_quoted() or @strike > 0 }
 
 // A quotation that was trimmed in the middle of its bold doesn't make the reply bold.
-fn Depths.ignores(self, tag: Tag) -> Bool { tag is :bold and (@quote > 0 or @code > 0) }
+fn Depths.ignores(self, tag: Tag) -> Bool { tag is :bold and @is_quoted() }
 
 fn Depths.pass(edit self, token: Token) {
   match token {
@@ -41,7 +43,15 @@ pub fn find(post: Str) -> Bold {
 
   // Where the author's own tags make text bold and don't strike it out, it's read or reported.
   claim every at in 0..=tokens.size {
-    if is_own_bold(tokens[..at]) { not is_covered(tokens[..at]) or result.is_broken }
+    if is_lost(tokens[..at]) { result.is_broken }
+  }
+
+  prove every at in 0..=tokens.size {
+    spec kept = uncovered(tokens[..at])
+    kept.size <= uncovered(tokens).size
+      and is_lost(tokens[..at]) == is_lost(uncovered(tokens)[..kept.size])
+  } by {
+    loss_is_kept(tokens, at)
   }
 
   read_bold(own_tokens(tokenize(post)))
@@ -75,6 +85,8 @@ spec fn is_own_bold(before: [Token]) -> Bool {
     and not is_inside(unquoted(before), :strike)
 }
 
+spec fn is_lost(before: [Token]) -> Bool { is_own_bold(before) and is_covered(before) }
+
 // Every tag, and the text that isn't quoted, struck out or code.
 pub spec fn uncovered(tokens: [Token]) -> [Token] {
   last = tokens.last() else return []
@@ -106,7 +118,9 @@ fn own_tokens(tokens: [Token]) -> List<Token> {
   own
 }
 
-fn read_bold(own: [Token]) -> Bold { Bold { phrases: phrases_in(own), is_broken: is_broken(own) } }
+fn read_bold(own: [Token]) -> Bold {
+  Bold { phrases: phrases_in(own), is_broken: is_broken(own) or has_bold_in_quoted_strikeout(own) }
+}
 
 // A phrase is what a reader sees as one stretch of bold, so [b]not[/b] [b]Zoo[/b] is just one.
 fn phrases_in(own: [Token]) -> List<Text> {
@@ -150,4 +164,44 @@ fn is_broken(tokens: [Token]) -> Bool {
   }
 
   depths.bold > 0 or is_hiding_bold
+}
+
+// A strikeout that began in a quotation runs on past its end, over the author's own bold. Where
+// there's doubt about which strikeout a [/s] closed, either reading is enough.
+fn has_bold_in_quoted_strikeout(tokens: [Token]) -> Bool {
+  claim result or every at in 0..=tokens.size { not is_lost(tokens[..at]) }
+
+  var depths = Depths {}
+  var own_strikeouts = 0    // how many are open, going by just the tags outside quotations
+  var outer_strikeouts = 0  // how many are open around the first quoted one, if tags nest
+  for position, token in tokens {
+    invariant depths.quote == depth(tokens[..position], :quote)
+    invariant depths.strike == depth(tokens[..position], :strike)
+    invariant depths.code == depth(tokens[..position], :code)
+    invariant depths.bold == depth(unquoted(tokens[..position]), :bold)
+    invariant own_strikeouts == depth(unquoted(tokens[..position]), :strike)
+    invariant every at in 0..=position { not is_lost(tokens[..at]) }
+
+    if token is :open(:strike) and not depths.is_quoted() {
+      own_strikeouts += 1
+      if outer_strikeouts == depths.strike { outer_strikeouts += 1 }
+    } else if token is :close(:strike) and not depths.is_quoted() and own_strikeouts > 0 {
+      own_strikeouts -= 1
+    }
+
+    depths.pass(token)
+    outer_strikeouts = min(outer_strikeouts, depths.strike)
+    if depths.bold > 0 and depths.strike > 0 and not depths.is_quoted() {
+      if own_strikeouts == 0 or outer_strikeouts < depths.strike { return true }
+    }
+
+    spec passed = tokens[..position + 1]
+    prove depths.quote == depth(passed, :quote) and depths.code == depth(passed, :code)
+    prove depths.strike == depth(passed, :strike)
+    prove depths.bold == depth(unquoted(passed), :bold)
+    prove own_strikeouts == depth(unquoted(passed), :strike)
+    prove not is_lost(passed)
+  }
+
+  false
 }

@@ -44,6 +44,27 @@ test "a stray tag is just as doubtful if the bold overlaps a strikeout" {
   expect found("[s][b]Lyme[/s][/b] Zoo[/b]") == "broken"
 }
 
+const first_half = "[quote][s]It's shut.[/quote]"
+const second_half = "[quote]So is the cafe.[/s][/quote]"
+
+test "bold is broken while a strikeout from a quotation is open" {
+  expect found("{first_half} [b]Lyme[/b] {each(second_half, "[/s]")}") == "broken"
+  expect found("[b]Zoo {first_half} or Lyme {second_half}[/b]") == "broken"
+  expect found("{first_half} [s]Zoo[/s] [b]Lyme[/b] {second_half}") == "broken"
+  expect found("{first_half} [s][b]Zoo[/b][/s] {second_half} [b]Lyme[/b]") == "broken"
+  expect found("[s]{first_half} [b]Zoo[/b] {second_half}[/s] [b]Lyme[/b]") == "broken"
+  expect found("[s]{first_half}[/s] [b]Lyme[/b] [s]{second_half}[/s]") == "broken"
+}
+
+test "a strikeout from a quotation is harmless to bold before it, after it, quoted or in code" {
+  between = each("Shame.", "[quote][b]Zoo[/b][/quote]", "[code][b]Zoo[/b][/code]", "[s]Zoo[/s]")
+  halves = "{first_half} {between} {second_half}"
+  expect found("[b]Lyme[/b] {halves}") == "Lyme"
+  expect found("{halves} [s][b]Zoo[/b][/s] [b]Lyme[/b]") == "Lyme"
+  expect found("[s]{halves} [b]Zoo[/b][/s] [b]Lyme[/b]") == "Lyme"
+  expect found("[b]Lyme[/b] {first_half} Shame.") == "Lyme"
+}
+
 test "a tag that's shown as code doesn't end a quotation or start a strikeout" {
   expect found("[quote][code][/quote][/code] [b]Zoo[/b] [code][quote][/code][/quote]") == ""
   expect found("Put [code][s][/code] first, [b]Zoo[/b], and [code][/s][/code] last") == "Zoo"

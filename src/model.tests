@@ -34,7 +34,7 @@ fn Name.written(self) -> Str {
 type Request = vote(Outing) | same_as(Name) | withdraw(Outing?) | ambiguous | refusal
 type Requests = List<Request> where it.size <= 3
 type Cover = quote | strike | nested
-type Aside = nothing | chat | emphasis | stray_tag
+type Aside = nothing | chat | emphasis | stray_tag | split_strikeout
 type Lateness = Int where -3 <= it <= 1
 
 // `decoy` is another request in the same post, which is quoted or struck out.
@@ -76,6 +76,7 @@ pub fn thread_text(posts: [Post]) -> Text {
       :chat => "Is the zoo open?"
       :emphasis => "[b]Brilliant[/b]"
       :stray_tag => "[b]"
+      :split_strikeout => "[quote][s]Shut.[/quote] [b]Lyme[/b] [quote]Sorry.[/s][/quote]"
     }
 
     own = post.requests.map(request => "{covered} [b]{request.written()}[/b] ").join("")
@@ -116,7 +117,7 @@ fn Club.wanted(self, request: Request, author: Person) -> Outing? {
 
 // Why the post is unclear, if it is.
 fn Club.doubt(self, post: Post) -> Text? {
-  if post.aside is :stray_tag { return "the post's tags don't pair up" }
+  if post.aside is :stray_tag | :split_strikeout { return "the post's tags don't pair up" }
 
   author = post.author.person
   for at, request in post.requests {
@@ -227,7 +228,7 @@ pub fn tally_text(posts: [Post]) -> Text {
     author = post.author.person
     if club.names[Int(author)] is none { club.names[Int(author)] = "{post.author.written()}" }
     credit = "{club.name(author)} (#{number})"
-    is_broken = post.aside is :stray_tag
+    is_broken = post.aside is :stray_tag | :split_strikeout
     if post.minutes_late > 0 {
       if is_broken or not post.requests.is_empty() { late.push(credit) }
       continue

@@ -57,3 +57,33 @@ spec fn depth(tokens: [Token], tag: Tag) -> Int {
   last = tokens.last() else return 0
   max(depth(tokens[..tokens.size - 1], tag) + surplus([last], tag), 0)
 }
+
+// Bold that's lost at some point of a post is lost at the same point of the author's own part.
+proof fn loss_is_kept(tokens: [Token], at: Int) {
+  require 0 <= at <= tokens.size
+
+  spec kept = uncovered(tokens[..at])
+  claim kept.size <= uncovered(tokens).size
+  claim is_lost(tokens[..at]) == is_lost(uncovered(tokens)[..kept.size])
+
+  uncovered_keeps_start(tokens, at)
+  uncovered_keeps_depths(tokens[..at])
+}
+
+proof fn uncovered_keeps_start(tokens: [Token], at: Int) {
+  require 0 <= at <= tokens.size
+
+  spec kept = uncovered(tokens[..at])
+  claim kept.size <= uncovered(tokens).size and uncovered(tokens)[..kept.size] == kept
+
+  if at < tokens.size { uncovered_keeps_start(tokens[..tokens.size - 1], at) }
+}
+
+proof fn uncovered_keeps_depths(tokens: [Token]) {
+  claim every tag: Tag { depth(uncovered(tokens), tag) == depth(tokens, tag) }
+  claim every tag: Tag {
+    depth(unquoted(uncovered(tokens)), tag) == depth(unquoted(tokens), tag)
+  }
+
+  if not tokens.is_empty() { uncovered_keeps_depths(tokens[..tokens.size - 1]) }
+}
