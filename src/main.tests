@@ -166,3 +166,23 @@ test "a vote between the halves of someone's strikeout is listed as unclear" wit
     "Bob (#2): the post's tags don't pair up. The vote for Chester Zoo in #1 stands.",
   ]
 }
+
+test "\"Changing my zoo vote\" isn't a vote for the zoo" with scenarios {
+  posts = [
+    ("Bob", "[b]Zoo[/b]"),
+    ("Bob", "[b]Changing my zoo vote[/b] to Lyme"),
+    ("Tom", "[b]Change my vote: zoo[/b]"),
+    ("Priya", "[b]Zoo gets my vote[/b]"),
+    ("Priya", "[b]Withdraw my zoo vote[/b]"),
+  ]
+  expect tally_lines(posts) == [
+    "[b]Chester Zoo: 2 votes[/b] - Bob (#1), Tom (#3)",
+    "[b]Lyme Park: 0 votes[/b]",
+    "In the lead: Chester Zoo, with 2 of 2 votes.",
+    "[u]Withdrawn[/u]",
+    "Priya (#5)",
+    "[u]Unclear votes[/u]",
+    `Bob (#2) "Changing my zoo vote": doesn't plainly name one choice. `
+      + "The vote for Chester Zoo in #1 stands.",
+  ]
+}
