@@ -31,7 +31,12 @@ fn Name.written(self) -> Str {
   if @is_full { @person.full_name } else { @person.other_name }
 }
 
-type Request = vote(Outing) | same_as(Name) | withdraw(Outing?) | ambiguous | refusal
+table Refusal | written: Str {
+  negation    | "not the zoo"
+  leaving     | "Changing my zoo vote"
+}
+
+type Request = vote(Outing) | same_as(Name) | withdraw(Outing?) | ambiguous | refusal(Refusal)
 type Requests = List<Request> where it.size <= 3
 type Cover = quote | strike | nested
 type Aside = nothing | chat | emphasis | stray_tag | split_strikeout
@@ -54,7 +59,7 @@ fn Request.written(self) -> Text {
     :withdraw(none) => "unvote"
     :withdraw(some(outing)) => "unvote {outing.short_name}"
     :ambiguous => "the park"
-    :refusal => "not the zoo"
+    :refusal(refusal) => refusal.written
   }
 }
 
@@ -111,7 +116,7 @@ fn Club.wanted(self, request: Request, author: Person) -> Outing? {
   match request {
     :vote(outing) => outing
     :same_as(_) => @outing_of(try @copied(request, author))
-    :withdraw(_) | :ambiguous | :refusal => none
+    :withdraw(_) | :ambiguous | :refusal(_) => none
   }
 }
 
@@ -123,7 +128,7 @@ fn Club.doubt(self, post: Post) -> Text? {
   for at, request in post.requests {
     match request {
       :ambiguous => return "could mean Lyme Park or Tatton Park"
-      :refusal => return "doesn't plainly name one choice"
+      :refusal(_) => return "doesn't plainly name one choice"
       :same_as(name) => match @meant(name, author) {
         [] => return "doesn't name another member"
         [other] => if @outing_of(other) is none { return "{@name(other)} had no vote to copy" }

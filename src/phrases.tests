@@ -212,6 +212,56 @@ test "however the vote that's withdrawn is described, its choice gets no vote" (
   }
 }
 
+type Change = change | changing | switch | switching
+type Filler = i | am | my | the | sorry | vote | to | now
+type Ending = please | now | thanks | vote | again
+
+// Some begin or end with words that could also be a lead-in or a sign-off.
+table Outing | full_name: Str      | written: Str {
+  whole      | "Chester Zoo"       | "Chester Zoo"
+  short      | "Chester Zoo"       | "zoo"
+  initials   | "Chester Zoo"       | "CZ"
+  go         | "Go Ape"            | "Go Ape"
+  too        | "Tea For Me Too"    | "tea for me"
+  common     | "Yes"               | "yes"
+  switch     | "Switch Island"     | "Switch Isl"
+  vote       | "The People's Vote" | "People's Vote"
+  is_it      | "Is It Cake Night"  | "Is it cake"
+  will_it    | "Snow, Will It"     | "Snow, will it"
+}
+
+// What the phrase asks for, in a poll of those outings.
+fn asked_of_outings(phrase: Str) -> List<Request> {
+  choices = named(Outing.all.map(outing => outing.full_name))
+  members = named(["Ann Lee", "Will Ingram", "Am I Late"])
+  author: Member = "Dave Smith"
+  requests(phrase, Context { choices, members, author })
+}
+
+test "a choice whose vote is being changed never gets it, however that's worded" (
+  before: List<Filler>,
+  change: Change,
+  between: List<Filler>,
+  outing: Outing,
+  after: List<Ending>,
+) {
+  (start, middle) =
+    (before.map(each => each.name).join(" "), between.map(each => each.name).join(" "))
+  end = after.map(each => each.name).join(" ")
+  expect asked_of_outings("{start} {change.name} {middle} {outing.written} vote {end}")
+    == [:unclear(:not_understood)]
+}
+
+test "a change or the word \"vote\" alone leaves a vote, even if its choice has the other" {
+  outing = each(Outing.all)
+  for lead_in in ["Change my vote:", "Switching to"] {
+    expect asked_of_outings("{lead_in} {outing.written}") == [:choose(outing.full_name)]
+  }
+
+  expect asked_of_outings("{outing.written} vote") == [:choose(outing.full_name)]
+  expect asked_of_outings("Change: {outing.written} gets my vote") == [:choose(outing.full_name)]
+}
+
 test asked {
   "park"                       => [:unclear(:ambiguous(["Lyme Park", "Tatton Park"]))]
   "I'll vote the same as @Lee" => [:same_as("Ann Lee")]
