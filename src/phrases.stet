@@ -19,7 +19,8 @@ pub fn requests(phrase: Str, context: Context) -> List<Request> {
   }
 
   all = words.split(phrase)
-  found = read_words(all, context)
+  clauses = clauses_in(all, context)
+  found = read_clauses(clauses, context)
 
   name = if found is [:choose(choice)] { choice[..] } else { "" }
   if not found.is_empty() and is_doubting(phrase, name) { return [:unclear(:not_understood)] }
@@ -50,30 +51,42 @@ const doubting_marks =
 
 fn doubting_marks_in(text: Str) -> Int { text.chars.filter(c => doubting_marks.has(c)).size }
 
-fn read_words(all: [Text], context: Context) -> List<Request> {
+// The words that name a choice or a member, with any lead-in and sign-off, and what's asked of it.
+data Clause { act: Act, words: [Text] }
+type Act = choose | withdraw | same_as
+
+fn clauses_in(all: [Text], context: Context) -> List<Clause> {
   // A choice may be called "Same as last year".
-  if not context.choices.in_full(all).is_empty() { return [choose(all, context)] }
+  if not context.choices.in_full(all).is_empty() { return [Clause { act: :choose, words: all }] }
 
   if cut_withdrawal(all) is some((opening, rest)) {
     // "Unvote Zoo, vote Lyme" asks for two things, but "withdraw my vote for Zoo" only for one.
-    at = second_vote(opening, rest) else return [withdraw(rest, context)]
-    (giving_up, voting) = (withdraw(rest[..at], context), choose(rest[at..], context))
-    if voting is :choose(choice) and giving_up == :withdraw(choice) {
-      return [:unclear(:conflicting)]
-    }
-
-    return [giving_up, voting]
+    at = second_vote(opening, rest) else return [Clause { act: :withdraw, words: rest }]
+    return [
+      Clause { act: :withdraw, words: rest[..at] },
+      Clause { act: :choose, words: rest[at..] },
+    ]
   }
 
-  if find_same_as(all) is some(at) {
-    copying = same_as(all[at + 2..], context)
-    if words.without_lead_in(all[..at]).is_empty() { return [copying] }
-    return [choose(all[..at], context), copying]  // As in "Zoo, same as Ann".
-  }
+  at = find_same_as(all) else return [Clause { act: :choose, words: all }]
+  copying = Clause { act: :same_as, words: all[at + 2..] }
+  if words.without_lead_in(all[..at]).is_empty() { return [copying] }
+  [Clause { act: :choose, words: all[..at] }, copying]  // As in "Zoo, same as Ann".
+}
 
-  request = choose(all, context)
-  if request == :unclear(:not_understood) and not looks_like_vote(all, context) { return [] }
-  [request]
+fn read_clauses(clauses: [Clause], context: Context) -> List<Request> {
+  found = clauses.map(clause => match clause.act {
+    :choose => choose(clause.words, context)
+    :withdraw => withdraw(clause.words, context)
+    :same_as => same_as(clause.words, context)
+  })
+
+  match found {
+    [:withdraw(some(given_up)), :choose(choice)] if given_up == choice => [:unclear(:conflicting)]
+    [:unclear(:not_understood)]
+      if clauses[0].act is :choose and not looks_like_vote(clauses[0].words, context) => []
+    else => found
+  }
 }
 
 // A bare "My vote:" doesn't, since the choice may follow in bold of its own.
