@@ -85,6 +85,27 @@ fn Names.exactly(self, phrase: [Text]) -> List<Text> {
   @names_where(spelling => spelling.words == phrase)
 }
 
+// Where the name starts and ends in a phrase that stands for these choices or members. It takes in
+// words of its own that could pass for a lead-in or a sign-off, as "Is It Cake Night" has.
+pub fn Names.span_of(self, meant: [Text], phrase: [Text]) -> (Int, Int)? {
+  if meant.is_empty() { return none }
+
+  latest_start = phrase.size - words.without_lead_in(phrase).size
+  earliest_end = words.without_sign_off(phrase).size
+  var longest = (latest_start, latest_start + words.core(phrase).size)
+  for spelling in @spellings.filter(each => meant.has(each.name)) {
+    for start in 0..=latest_start {
+      for end in max(start, earliest_end)..=min(start + spelling.words.size, phrase.size) {
+        if end - start > longest.1 - longest.0 and spelling.is_shortened_to(phrase[start..end]) {
+          longest = (start, end)
+        }
+      }
+    }
+  }
+
+  longest
+}
+
 // Whether any one word of the phrase could stand for a choice.
 pub fn Names.is_mentioned_in(self, phrase: [Text]) -> Bool {
   phrase.any(word => is_telling(word) and not @choices_for([word]).is_empty())

@@ -23,9 +23,23 @@ pub fn requests(phrase: Str, context: Context) -> List<Request> {
   found = read_clauses(clauses, context)
 
   name = if found is [:choose(choice)] { choice[..] } else { "" }
-  if not found.is_empty() and is_doubting(phrase, name) { return [:unclear(:not_understood)] }
+  if not found.is_empty() and (is_doubting(phrase, name) or is_leaving(all, clauses, context)) {
+    return [:unclear(:not_understood)]
+  }
+
   found
 }
+
+// "Changing my zoo vote" names the choice that's being left. In "Switching: unvote zoo, vote Lyme",
+// the choice is Lyme.
+fn is_leaving(all: [Text], clauses: [Clause], context: Context) -> Bool {
+  if not all.any(is_change) { return false }
+  clause = clauses.last_where(each => each.act is not :same_as) else return false
+  (start, end) = clause.name_span(context) else return false
+  all[..clause.start + start].any(is_change) and clause.words[end..] is ["vote", ..]
+}
+
+fn is_change(word: Str) -> Bool { word is "change" | "changing" | "switch" | "switching" }
 
 // A mark that's written as part of the choice's own name, as in "Whodunnit? Night", is no sign of
 // doubt. In "Night?" it is.
@@ -52,8 +66,18 @@ const doubting_marks =
 fn doubting_marks_in(text: Str) -> Int { text.chars.filter(c => doubting_marks.has(c)).size }
 
 // The words that name a choice or a member, with any lead-in and sign-off, and what's asked of it.
-data Clause { act: Act, words: [Text] }
+// `start` is where they begin in the phrase.
+data Clause { act: Act, words: [Text], start: Int = 0 }
 type Act = choose | withdraw | same_as
+
+// Where the name starts and ends in the clause's words, if they name anything.
+fn Clause.name_span(self, context: Context) -> (Int, Int)? {
+  if @act is :same_as {
+    context.members.span_of(context.members.members_for(@words), @words)
+  } else {
+    context.choices.span_of(context.choices.choices_for(@words), @words)
+  }
+}
 
 fn clauses_in(all: [Text], context: Context) -> List<Clause> {
   // A choice may be called "Same as last year".
@@ -61,15 +85,16 @@ fn clauses_in(all: [Text], context: Context) -> List<Clause> {
 
   if cut_withdrawal(all) is some((opening, rest)) {
     // "Unvote Zoo, vote Lyme" asks for two things, but "withdraw my vote for Zoo" only for one.
-    at = second_vote(opening, rest) else return [Clause { act: :withdraw, words: rest }]
+    start = all.size - rest.size
+    at = second_vote(opening, rest) else return [Clause { act: :withdraw, words: rest, start }]
     return [
-      Clause { act: :withdraw, words: rest[..at] },
-      Clause { act: :choose, words: rest[at..] },
+      Clause { act: :withdraw, words: rest[..at], start },
+      Clause { act: :choose, words: rest[at..], start: start + at },
     ]
   }
 
   at = find_same_as(all) else return [Clause { act: :choose, words: all }]
-  copying = Clause { act: :same_as, words: all[at + 2..] }
+  copying = Clause { act: :same_as, words: all[at + 2..], start: at + 2 }
   if words.without_lead_in(all[..at]).is_empty() { return [copying] }
   [Clause { act: :choose, words: all[..at] }, copying]  // As in "Zoo, same as Ann".
 }

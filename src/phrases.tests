@@ -252,6 +252,19 @@ test "a choice whose vote is being changed never gets it, however that's worded"
     == [:unclear(:not_understood)]
 }
 
+test "changing a vote is unclear beside \"same as\" or a withdrawal, unless a new vote follows" {
+  phrase = each(
+    "Changing my park vote",
+    "Changing my zoo vote, same as Ann",
+    "Change: withdraw my zoo vote",
+    "Unvote, changing my zoo vote",
+  )
+  expect asked(phrase) == [:unclear(:not_understood)]
+  expect asked("Switching: {each("unvote zoo,", "withdraw my zoo vote and")} vote Lyme")
+    == [:withdraw("Zoo"), :choose("Lyme Park")]
+  expect asked("Changing to the same as Ann vote") == [:same_as("Ann Lee")]
+}
+
 test "a change or the word \"vote\" alone leaves a vote, even if its choice has the other" {
   outing = each(Outing.all)
   for lead_in in ["Change my vote:", "Switching to"] {
