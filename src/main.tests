@@ -186,3 +186,43 @@ test "\"Changing my zoo vote\" isn't a vote for the zoo" with scenarios {
       + "The vote for Chester Zoo in #1 stands.",
   ]
 }
+
+test "a question without its mark is no vote" with scenarios {
+  posts = [
+    ("Bob", "[b]Lyme[/b]"),
+    ("Bob", "[b]Is it the zoo[/b]"),
+    ("Tom", "[b]Would like the zoo[/b]"),
+    ("Priya", "[b]So will it be the same as Tom[/b]"),
+    ("Aisha", "[b]It is the zoo[/b]"),
+    ("Colin", "[b]Is it raining[/b]"),
+  ]
+  expect tally_lines(posts) == [
+    "[b]Chester Zoo: 2 votes[/b] - Tom (#3), Aisha (#5)",
+    "[b]Lyme Park: 1 vote[/b] - Bob (#1)",
+    "In the lead: Chester Zoo, with 2 of 3 votes.",
+    "[u]Unclear votes[/u]",
+    `Bob (#2) "Is it the zoo": doesn't plainly name one choice. `
+      + "The vote for Lyme Park in #1 stands.",
+    `Priya (#4) "So will it be the same as Tom": doesn't plainly name one choice. `
+      + "No vote is counted.",
+    "[u]Other bold text, not read as votes[/u]",
+    `"Is it raining" (#6)`,
+  ]
+}
+
+test "a choice's name may read as a question, but a withdrawal may not" with scenarios {
+  posts = [
+    ("Bob", "[b]Is It Cake Night[/b]"),
+    ("Tom", "[b]I vote for Is It Cake Night[/b]"),
+    ("Bob", "[b]Will I withdraw[/b]"),
+  ]
+  expect tally_lines(posts, "choice: Is It Cake Night") == [
+    "[b]Is It Cake Night: 2 votes[/b] - Bob (#1), Tom (#2)",
+    "[b]Chester Zoo: 0 votes[/b]",
+    "[b]Lyme Park: 0 votes[/b]",
+    "In the lead: Is It Cake Night, with 2 of 2 votes.",
+    "[u]Unclear votes[/u]",
+    `Bob (#3) "Will I withdraw": doesn't plainly name one choice. `
+      + "The vote for Is It Cake Night in #1 stands.",
+  ]
+}
