@@ -34,6 +34,7 @@ fn Name.written(self) -> Str {
 table Refusal | written: Str {
   negation    | "not the zoo"
   leaving     | "Changing my zoo vote"
+  question    | "Will it be the zoo"
 }
 
 type Request = vote(Outing) | same_as(Name) | withdraw(Outing?) | ambiguous | refusal(Refusal)

@@ -230,9 +230,9 @@ table Outing | full_name: Str      | written: Str {
   will_it    | "Snow, Will It"     | "Snow, will it"
 }
 
-// What the phrase asks for, in a poll of those outings.
+// What the phrase asks for, in a poll of those outings and two parks.
 fn asked_of_outings(phrase: Str) -> List<Request> {
-  choices = named(Outing.all.map(outing => outing.full_name))
+  choices = named(Outing.all.map(outing => outing.full_name) + ["Lyme Park", "Tatton Park"])
   members = named(["Ann Lee", "Will Ingram", "Am I Late"])
   author: Member = "Dave Smith"
   requests(phrase, Context { choices, members, author })
@@ -273,6 +273,64 @@ test "a change or the word \"vote\" alone leaves a vote, even if its choice has 
 
   expect asked_of_outings("{outing.written} vote") == [:choose(outing.full_name)]
   expect asked_of_outings("Change: {outing.written} gets my vote") == [:choose(outing.full_name)]
+}
+
+table Asking | written: Str {
+  vote       | "the zoo"
+  own_words  | "Is It Cake Night"
+  part_way   | "the cake night"
+  ambiguous  | "the park"
+  withdraw   | "withdraw"
+  named      | "unvote zoo"
+  replace    | "unvote zoo, vote Go Ape"
+  copying    | "same as Will I"
+  both       | "zoo, same as Ann"
+  stranger   | "same as Zed"
+  emphasis   | "raining"
+}
+
+test "the words of a question count as its mark does, before or after any request" (
+  before: List<Filler>,
+  after: List<Ending>,
+  asking: Asking,
+) {
+  (start, end) = (before.map(each => each.name).join(" "), after.map(each => each.name).join(" "))
+  for verb in ["is", "Am", "WILL", "would"] {
+    for subject in ["it", "that", "I"] {
+      for phrase in [
+        "{start} {verb} {subject} be {asking.written} {end}",
+        "{start} {asking.written} {end} then, {verb} {subject}",
+      ] {
+        expect asked_of_outings(phrase) == asked_of_outings("{phrase}?")
+        expect asked_of_outings(phrase) is [] | [:unclear(:not_understood)]
+      }
+    }
+  }
+}
+
+test "words that are part of the name that's meant ask no question" {
+  outing = each(Outing.all)
+  expect asked_of_outings(
+    "{each("", "It is", "I would like")} {outing.written} {each("", "it is")}"
+  ) == [:choose(outing.full_name)]
+  expect asked_of_outings("unvote Is It Cake Night") == [:withdraw("Is It Cake Night")]
+  expect asked_of_outings("unvote snow will it, vote Is It Cake Night")
+    == [:withdraw("Snow, Will It"), :choose("Is It Cake Night")]
+  expect asked_of_outings("same as Will I") == [:same_as("Will Ingram")]
+  expect asked_of_outings("Is it cake, same as Am I Late")
+    == [:choose("Is It Cake Night"), :same_as("Am I Late")]
+}
+
+test "a name's own words excuse no other question" {
+  phrase = each(
+    "Is it zoo",
+    "Is it the cake night",
+    "Is it Is It Cake Night",
+    "Will it snow",
+    "Will I vote the same as Will Ingram",
+    "Is it same as Ann",
+  )
+  expect asked_of_outings(phrase) == [:unclear(:not_understood)]
 }
 
 test asked {
