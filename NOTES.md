@@ -28,6 +28,7 @@ SPEC.md is a short brief. These are the decisions that the owner is most likely 
 - Authors are one member if their names differ only in case or in the spaces between the same words, or if the poll lists them as one member's name and `@` nicknames. No name or nickname can be listed for two members, or for two choices, and none can be blank. The `@` isn't part of a member's nickname for either check.
 - Once an author whose name is another member's plain nickname has posted, "same as" that name is unclear from anyone else. From one of the two, it means the other.
 - In a vote, case, accents and punctuation are ignored, and "&" is "and". A number keeps its sign, so "+1", "-1" and "£1" never name a choice 1. A question mark, a thumbs-down, a cross, a no-entry sign or a line through a letter (Z̶o̶o̶) makes it unclear, unless it's written as part of the choice's own name.
+- "Is", "am", "will" or "would" followed at once by "it", "that" or "I" counts as a question mark, also beside "same as" or a withdrawal. It doesn't where both words are part of the name that's meant, in full or abbreviated, as in "Is It Cake Night" or "same as Will I". Other questions without a question mark aren't guessed at.
 - A name or nickname in full, with or without its leading "the" or "a", beats an abbreviation. An abbreviation needs a whole word, the first three letters of one, or the initials. Initials that also begin another name, as "Mo" does for Mary Okafor and Mohammed, are ambiguous. A common word such as "not" or "can" never abbreviates a choice. Misspellings aren't guessed at.
 - Only set words may surround a choice, such as "I vote for" and "please" (src/words.stet). With any others, bold text that mentions a choice or says "vote" is unclear. "Down" is one only in "me down" and "down for", so "down with the zoo" is unclear. "New" is one only before "vote", "choice" or "pick".
 - A phrase is unclear if "change", "changing", "switch" or "switching" comes before the choice and "vote" comes straight after it, as in "Changing my zoo vote". Words of the choice's own name don't count. In a phrase that withdraws and then votes, the choice is the one that's voted for.

@@ -21,13 +21,36 @@ pub fn requests(phrase: Str, context: Context) -> List<Request> {
   all = words.split(phrase)
   clauses = clauses_in(all, context)
   found = read_clauses(clauses, context)
+  if found.is_empty() { return [] }
 
   name = if found is [:choose(choice)] { choice[..] } else { "" }
-  if not found.is_empty() and (is_doubting(phrase, name) or is_leaving(all, clauses, context)) {
+  if is_doubting(phrase, name)
+      or is_asking(all, clauses, context)
+      or is_leaving(all, clauses, context) {
     return [:unclear(:not_understood)]
   }
 
   found
+}
+
+// "Is it the zoo" is a question without its mark, but "Is It Cake Night" may be just a name.
+fn is_asking(all: [Text], clauses: [Clause], context: Context) -> Bool {
+  questions = questions_in(all)
+  if questions == 0 { return false }
+
+  questions > clauses.sum(clause => {
+    (start, end) = clause.name_span(context) else return 0
+    questions_in(clause.words[start..end])
+  })
+}
+
+fn questions_in(all: [Text]) -> Int {
+  var count = 0
+  for at in 0..all.size {
+    if all[at..] is ["is" | "am" | "will" | "would", "it" | "that" | "i", ..] { count += 1 }
+  }
+
+  count
 }
 
 // "Changing my zoo vote" names the choice that's being left. In "Switching: unvote zoo, vote Lyme",
