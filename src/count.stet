@@ -35,6 +35,21 @@ spec fn is_listed(listed: [Named], name: Text) -> Bool {
   any named in listed { named.name == name }
 }
 
+spec fn has_account(member: Named, key: Text) -> Bool {
+  account_key(member.name) == key
+    or any other in member.other_accounts { account_key(other) == key }
+}
+
+// A listed account belongs to a member whom it's listed for, and any other to one of its own name.
+// Plain nicknames have no part in it.
+spec fn is_owner(listed: [Named], member: Member, key: Text) -> Bool {
+  if any named in listed { has_account(named, key) } {
+    any named in listed { named.name == member and has_account(named, key) }
+  } else {
+    account_key(member) == key
+  }
+}
+
 pub fn count(poll: Poll, posts: [Post]) -> Count {
   // Each post has one turn, in order, and is judged by its own time and the poll's deadline.
   claim result.ballots.deadline == poll.deadline
@@ -43,12 +58,19 @@ pub fn count(poll: Poll, posts: [Post]) -> Count {
     turn.post.number == posts[i].heading.number and turn.post.posted == posts[i].heading.posted
   }
 
+  // A turn only changes its own member's vote, and that's the owner of the account that posted.
+  claim every i, turn in result.turns {
+    is_owner(poll.members, turn.post.author, account_key(posts[i].heading.author))
+  }
+
   // Every live vote is for one of the poll's choices, so the standings leave none out.
   claim every _, vote in result.ballots.live { is_listed(poll.choices, vote.choice) }
 
   choices = names_of(poll.choices)
   var roll = Roll.new(poll.members), so_far = Count { ballots: Ballots.new(poll.deadline) }
   for post in posts {
+    invariant roll.is_sound(poll.members)
+
     author = roll.admit(post.heading.author)
     context = Context { choices, members: roll.names, author }
     so_far.add(Heading { ..post.heading, author }, read_post(bold.find(post.text), context))
@@ -129,10 +151,31 @@ fn names_of(listed: [Named]) -> Names {
 // Dave can't make an earlier "same as Dave" ambiguous.
 type Roll { by_account: Map<Text, Member>, names: Names }
 
+spec fn Roll.is_sound(self, listed: [Named]) -> Bool {
+  (every key, member in @by_account { is_owner(listed, member, key) }) and every key: Text {
+    @by_account.has(key) or not any named in listed { has_account(named, key) }
+  }
+}
+
 fn Roll.new(listed: [Named]) -> Roll {
+  claim result.is_sound(listed)
+
   var by_account = Map<Text, Member>()
-  for member in listed {
-    for account in member.accounts() { by_account[account_key(account)] = member.name }
+  for at, member in listed {
+    invariant every key, owner in by_account { is_owner(listed, owner, key) }
+    invariant every named in listed[..at] {
+      every key: Text { by_account.has(key) or not has_account(named, key) }
+    }
+
+    spec earlier = by_account
+    accounts = member.accounts()
+    for done, account in accounts {
+      invariant every key, owner in by_account { is_owner(listed, owner, key) }
+      invariant every key, _ in earlier { by_account.has(key) }
+      invariant every each in accounts[..done] { by_account.has(account_key(each)) }
+
+      by_account[account_key(account)] = member.name
+    }
   }
 
   Roll { by_account, names: names_of(listed) }
