@@ -161,12 +161,7 @@ fn Roll.new(listed: [Named]) -> Roll {
   claim result.is_sound(listed)
 
   var by_account = Map<Text, Member>()
-  for at, member in listed {
-    invariant every key, owner in by_account { is_owner(listed, owner, key) }
-    invariant every named in listed[..at] {
-      every key: Text { by_account.has(key) or not has_account(named, key) }
-    }
-
+  for member in listed {
     spec earlier = by_account
     accounts = member.accounts()
     for done, account in accounts {

@@ -66,17 +66,7 @@ proof fn loss_is_kept(tokens: [Token], at: Int) {
   claim kept.size <= uncovered(tokens).size
   claim is_lost(tokens[..at]) == is_lost(uncovered(tokens)[..kept.size])
 
-  uncovered_keeps_start(tokens, at)
   uncovered_keeps_depths(tokens[..at])
-}
-
-proof fn uncovered_keeps_start(tokens: [Token], at: Int) {
-  require 0 <= at <= tokens.size
-
-  spec kept = uncovered(tokens[..at])
-  claim kept.size <= uncovered(tokens).size and uncovered(tokens)[..kept.size] == kept
-
-  if at < tokens.size { uncovered_keeps_start(tokens[..tokens.size - 1], at) }
 }
 
 proof fn uncovered_keeps_depths(tokens: [Token]) {
