@@ -37,6 +37,9 @@ BEGIN {
   post("[b]", "vote ", "zoo[/b]")
   post("", "[quote]", "[b]lyme[/b]")
   post("[b]not ", "so ", "lyme[/b]")
+  post("[b]", "is it ", "lyme[/b]")
+  post("[b]", "changing my ", "lyme vote[/b]")
+  post("", "[quote][s][/quote]", "[b]lyme[/b]")
 }' > thread
 "$PROGRAM" poll < thread > tally
 expect_line '[b]Chester Zoo: 5 votes[/b]'
