@@ -1,16 +1,5 @@
 # Notes
 
-## Open questions
-SPEC.md is a short brief. These are the decisions that the owner is most likely to want otherwise.
-
-- **What does the forum export?** No format is given, so the thread is a text file with a heading for each post and the post's text indented below it. The indent stops a member from forging a heading.
-- **Does the last vote in a post win?** No. A post that puts two different choices in bold is unclear, since "Zoo or Lyme" and "Zoo, no, Lyme" look alike, and an opening post may list every choice.
-- **Does the chat next to the bold matter?** No, so `How about [b]Zoo[/b]?` and `not [b]Zoo[/b]` are votes for the zoo. Reading it would also make `Can I have [b]Zoo[/b]?` unclear.
-- **Should a bare abbreviation vote?** It does, so a bold "PS" is a vote for Peak Safari, and "10" for 10 Pin Bowling. The alternative is to ask for "vote" beside anything but a name or nickname.
-- **Does the forum quote or strike out in other ways?** It's taken not to. Bold after a leading ">", between `~~` or in a tag that isn't listed below, such as `[strikethrough]` or `[blockquote]`, votes.
-- **Who is a member?** Anyone who posts. The poll file only lists members to give them nicknames.
-- **Is a post at the very minute of the deadline in time?** Yes.
-
 ## Rules that must always hold
 1. Nobody has more than one live vote, and the tally counts each live vote once.
 2. Nothing that I quote or strike out ever votes.
@@ -23,22 +12,27 @@ SPEC.md is a short brief. These are the decisions that the owner is most likely 
 9. A strikeout that began in something I quoted never hides my own bold vote without the tally listing my post.
 
 ## Other rules
-- Posts take effect in the order of their numbers, and each is judged late or not by its own time. Times have no zone, so a deadline shouldn't fall in the hour that repeats when the clocks go back.
+- The thread is a text file with a heading for each post and the post's text indented below it. The indent stops a member from forging a heading.
+- Anyone who posts is a member. The poll file only lists members to give them nicknames and other accounts.
+- Posts take effect in the order of their numbers, and each is judged late or not by its own time. One at the very minute of the deadline is in time. Times have no zone, so a deadline shouldn't fall in the hour that repeats when the clocks go back.
 - An edited post counts as it now reads, at the time in its heading.
 - Authors are one member if their names differ only in case or in the spaces between the same words, or if the poll lists them as one member's name and `@` nicknames. No name or nickname can be listed for two members, or for two choices, and none can be blank. The `@` isn't part of a member's nickname for either check.
 - Once an author whose name is another member's plain nickname has posted, "same as" that name is unclear from anyone else. From one of the two, it means the other.
+- The chat next to the bold is never read, so `How about [b]Zoo[/b]?` and `not [b]Zoo[/b]` are votes for the zoo.
 - In a vote, case, accents and punctuation are ignored, and "&" is "and". A number keeps its sign, so "+1", "-1" and "£1" never name a choice 1. A question mark, a thumbs-down, a cross, a no-entry sign or a line through a letter (Z̶o̶o̶) makes it unclear, unless it's written as part of the choice's own name.
 - "Is", "am", "will" or "would" followed at once by "it", "that" or "I" counts as a question mark, also beside "same as" or a withdrawal. It doesn't where both words are part of the name that's meant, in full or abbreviated, as in "Is It Cake Night" or "same as Will I". Other questions without a question mark aren't guessed at.
 - A name or nickname in full, with or without its leading "the" or "a", beats an abbreviation. An abbreviation needs a whole word, the first three letters of one, or the initials. Initials that also begin another name, as "Mo" does for Mary Okafor and Mohammed, are ambiguous. A common word such as "not" or "can" never abbreviates a choice. Misspellings aren't guessed at.
+- A bare abbreviation votes, so a bold "PS" is a vote for Peak Safari, and "10" for 10 Pin Bowling.
 - Only set words may surround a choice, such as "I vote for" and "please" (src/words.stet). With any others, bold text that mentions a choice or says "vote" is unclear. "Down" is one only in "me down" and "down for", so "down with the zoo" is unclear. "New" is one only before "vote", "choice" or "pick".
 - A phrase is unclear if "change", "changing", "switch" or "switching" comes before the choice and "vote" comes straight after it, as in "Changing my zoo vote". Words of the choice's own name don't count. In a phrase that withdraws and then votes, the choice is the one that's voted for.
-- A post takes effect whole or not at all. It may withdraw and then vote, or give the same choice twice, as in "Zoo, same as Ann". Voting and then withdrawing is unclear.
+- A post takes effect whole or not at all. It may withdraw and then vote, or give the same choice twice, as in "Zoo, same as Ann". Voting and then withdrawing is unclear. So is putting two different choices in bold: the last one doesn't win.
 - A member who repeats their vote is listed with the later post.
 - A withdrawal that names a choice is unclear unless that's the member's live vote. One that names none is listed even if they had no vote. "Withdraw vote: Zoo" and "Unvote, my vote: Zoo" name the choice that's given up, while "Unvote, vote: Zoo" and "Withdraw and vote Zoo" vote for it. A phrase that gives up a choice and votes for it too is unclear.
 - "Same as" can name anyone else who is listed or has already posted. A whole word of a name beats the start of one, so "Ann" is Ann Lee before Anne Roy. It's unclear if that member has no live vote, or if the name fits only the author best, as when the account "Dave" writes "same as Dave".
-- `[strong]` is bold, `[strike]` and `[del]` strike out, and `[noparse]` is code. Code ends only at a closing tag of its own name, and other tags in it do nothing. Only tags quote, so quotation marks and a leading ">" don't. Tags such as `[i]`, `[color]` and `[spoiler]` are ignored.
+- `[strong]` is bold, `[strike]` and `[del]` strike out, and `[noparse]` is code. Code ends only at a closing tag of its own name, and other tags in it do nothing. Tags such as `[i]`, `[color]` and `[spoiler]` are ignored.
+- Only `[quote]` and the tags above quote or strike out. Bold in quotation marks, after a leading ">", between `~~` or in another tag, such as `[strikethrough]` or `[blockquote]`, votes.
 - Stretches of bold with only spaces between them are read as one, so `[b]Unvote[/b] [b]Zoo[/b]` gives up the zoo. A line break or anything else between them keeps them apart.
 - A tag never reaches into the next post. A post is unclear if it leaves bold open, has a `[/b]` before any `[b]`, has bold after a quotation, strikeout or code that never closes, or has bold before the end of one that never opened.
-- A strikeout that began in a quotation runs on to its `[/s]`. While it's open, bold outside every quotation and all code makes the post unclear. A `[/s]` closes the latest strikeout, but the post is also unclear if its bold is struck out and wouldn't be by the author's tags alone.
+- A strikeout that began in a quotation runs on to its `[/s]`. While it's open, bold outside every quotation and all code makes the post unclear, even if that bold has no words there. A `[/s]` closes the latest strikeout, but the post is also unclear if its bold is struck out and wouldn't be by the author's tags alone.
 - A tie is reported and not broken. Choices that are level keep the poll's order.
 - The tally is wrapped in `[quote]`. In it, square brackets in names and excerpts become round ones, and excerpts stop at 60 characters.

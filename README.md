@@ -42,16 +42,26 @@ numbers have to rise. Write the times and the deadline as the forum's clock show
 | `same as Mags` | the choice that she has at that moment |
 | `unvote`, `I withdraw my vote`, `count me out` | no vote |
 | `Zoo?`, `not the zoo`, `zoo or Lyme` | unclear, so the earlier vote stands |
+| `Is it the zoo`, `Changing my zoo vote` | unclear too |
 
 Nothing inside `[quote]`, `[s]` or `[code]` votes. Other bold text is listed at the end of the
 tally, so that a misspelled vote can be spotted. Add it as a nickname, and count again.
 [NOTES.md](NOTES.md) has the finer rules.
 
+## Limits
+- Chat outside the bold is never read, so `not [b]Zoo[/b]` votes.
+- A bare abbreviation votes, even if it was only emphasis.
+- Only the listed tags quote or strike out, so `>` and `~~` don't. They're `[quote]`, `[s]`,
+  `[strike]` and `[del]`, with `[code]` and `[noparse]` for code.
+- A question without a question mark may be read as a vote.
+
 ## What's proved, and what's tested
 The proofs cover every run that ends without a panic.
 
-**Counting** is proved for a whole thread, once each post has been given its member and read as
-votes, withdrawals and "same as":
+**Counting** is proved for a whole thread, once each post has been read as votes, withdrawals and
+"same as":
+- A post from a listed account goes to a member whom it's listed for, and any other post to a member
+  of the account's own name, whatever the plain nicknames are. It changes nobody else's vote.
 - Nobody has two live votes. The standings have every choice, most votes first, and count each live
   vote once.
 - A post takes effect just when it's in time and clear: each of its requests can be met, and
@@ -69,6 +79,8 @@ These stop at the numbers and lists. Turning them into the tally's text is only 
 Adding, removing or changing the words inside them leaves the whole count as it was, and the tally
 is written from just the poll and the count. That holds however the tags nest, overlap or fail to
 close. It doesn't cover changing a tag there, since a stray one can make the post unclear.
+Wherever the author's own tags make text bold and don't strike it out, but a quoted strikeout covers
+it, the post's tags are proved to be found broken. That the tally then lists the post is tested.
 
 **The tally's text** is proved to be one `[quote]` with no tags inside but `[b]` and `[u]`, whatever
 the title, the names and the posts hold. That it then casts no vote when it's posted is tested.
@@ -77,9 +89,11 @@ the title, the names and the posts hold. That it then casts no vote when it's po
 whose numbers rise. That a file with a repeat is refused, and not just read without it, is tested.
 
 Only tested:
-- the rest of reading the files, recognizing tags and those that are only shown as code, finding the
-  bold text and noticing stray tags
-- telling members apart, including that a later namesake doesn't affect an earlier "same as"
+- the rest of reading the files, including the `@` and that no account is listed for two members
+- recognizing tags and those that are only shown as code, finding the bold text and noticing stray
+  tags
+- which spellings are the same account, that an unlisted account stays one member, and whom
+  "same as" means, including that a later namesake doesn't affect an earlier one
 - what a phrase or an abbreviation means, such as that a refusal, a question or a word that fits two
   choices isn't a vote
 - the verdict, the reason that's given for an unclear post, the list of other bold text, the order
