@@ -1,15 +1,21 @@
 # Notes
 
+## Open questions
+- Is a later post "clear" in rule 11 if it's only clear without the rulings? Say Ann's "Zoo" is counted for Lyme, and she later writes "Unvote zoo" or "Unvote zoo, vote Tatton". A ruled post is read as if she had written the ruling's words, so she has no zoo vote to withdraw: the later post is listed as unclear, and Lyme stands. The same goes for "same as" someone whose only vote was ignored. For now a post is judged in the thread as ruled, and the organiser can rule on the later post too.
+
 ## Rules that must always hold
 1. Nobody has more than one live vote, and the tally counts each live vote once.
 2. Nothing that I quote or strike out ever votes.
-3. If my post is unclear, my earlier vote stands, and the tally says so.
+3. If my post is unclear, my earlier vote stands, and the tally says so, unless a ruling counts the post.
 4. "Same as" gives me the other member's choice at that moment. Nothing that anyone else posts later changes my vote.
-5. My latest clear vote or withdrawal up to the deadline is the one that counts, and nothing after the deadline does.
+5. My latest clear vote or withdrawal up to the deadline is the one that counts, and nothing after the deadline does. A post that's ruled on is read as the ruling says.
 6. Posting the tally in the thread never casts a vote.
 7. Only a post from one of my own accounts changes my vote, whatever nicknames I have.
 8. However many of my listed accounts I post from, I have at most one live vote.
 9. A strikeout that began in something I quoted never hides my own bold vote without the tally listing my post.
+10. Every ruling is shown in the tally, so the organiser never changes my vote unseen.
+11. No ruling on an earlier post beats my later clear vote or withdrawal, and none makes a late post count.
+12. The verdict "without these rulings" is just what the same thread gives with none.
 
 ## Other rules
 - The thread is a text file with a heading for each post and the post's text indented below it. The indent stops a member from forging a heading.
@@ -34,5 +40,10 @@
 - Stretches of bold with only spaces between them are read as one, so `[b]Unvote[/b] [b]Zoo[/b]` gives up the zoo. A line break or anything else between them keeps them apart.
 - A tag never reaches into the next post. A post is unclear if it leaves bold open, has a `[/b]` before any `[b]`, has bold after a quotation, strikeout or code that never closes, or has bold before the end of one that never opened.
 - A strikeout that began in a quotation runs on to its `[/s]`. While it's open, bold outside every quotation and all code makes the post unclear, even if that bold has no words there. A `[/s]` closes the latest strikeout, but the post is also unclear if its bold is struck out and wouldn't be by the author's tags alone.
+- A ruling replaces all that its post holds, even a clear vote or broken tags. The post keeps its author, place and time, so a later "same as" copies the ruled choice. The words of a `count:` are read as one bold phrase of that author's, and tags in them are only text.
+- In a ruling, the note begins at the first `;`, and the name of a `count:` ends at the first `=`. An account is written without the `@` that lists it. To rule on an account that has `;` or `=` in its name, list it as a member's `@` account, and use the member's name.
+- Only one mistake is reported. Rulings that are malformed or repeated come first, then those on a missing post, and then the rest in post order.
+- A supporter or withdrawal is marked "ruled" only if that very post was ruled on. A ruled post is never among the unclear votes, the late posts or the other bold text.
+- Rulings are listed in post order, with all of the post's own bold, or none if its tags don't pair up. An ignored post's line ends as an unclear one's does. A counted post's has that ending only if the member has since voted or withdrawn.
 - A tie is reported and not broken. Choices that are level keep the poll's order.
-- The tally is wrapped in `[quote]`. In it, square brackets in names and excerpts become round ones, and excerpts stop at 60 characters.
+- The tally is wrapped in `[quote]`. In it, square brackets in names, excerpts and notes become round ones, and runs of spaces become one. Excerpts stop at 60 characters, but notes are shown whole. A blank note is no note.
