@@ -26,7 +26,7 @@ test "a mistake in a file is reported with its place, and no tally is printed" w
   with_example(() => {
     expect run_command("thread poll") == CommandResult {
       exit_code: 1,
-      stderr: "votes: thread:2: expected title:, deadline:, choice: or member:\n",
+      stderr: "votes: thread:2: expected title:, deadline:, choice:, member:, count: or ignore:\n",
     }
 
     expect run_command("poll", input: "  Hello") == CommandResult {

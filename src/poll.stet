@@ -1,6 +1,8 @@
-// Reads the organiser's file: the title, the deadline, the choices and the members' nicknames.
+// Reads the organiser's file: the title, the deadline, the choices, the members' nicknames and the
+// rulings.
 import unicode
 import ./input { Mistake }
+import ./rulings { Kind, Ruling }
 import ./words
 
 pub data Named {
@@ -13,7 +15,13 @@ pub fn Named.spellings(self) -> List<Text> { [@name] + @nicknames }
 
 pub fn Named.accounts(self) -> List<Text> { [@name] + @other_accounts }
 
-pub data Poll { title: Text, deadline: Moment, choices: List<Named>, members: List<Named> }
+pub data Poll {
+  title: Text,
+  deadline: Moment,
+  choices: List<Named>,
+  members: List<Named>,
+  rulings: Map<Int, Ruling>,  // by the number of the post
+}
 
 pub spec fn are_distinct(listed: [Named]) -> Bool {
   every later in 0..listed.size {
@@ -25,6 +33,7 @@ pub fn parse(file: [u8]) -> Poll {
   claim if succeeds { are_distinct(result.choices) }
 
   var title: Text? = none, deadline: Moment? = none, choices = Listing {}, members = Listing {}
+  var by_post = Map<Int, Ruling>()
   for index, text in input.lines(file) {
     invariant choices.is_sound(choice_key)
 
@@ -43,7 +52,12 @@ pub fn parse(file: [u8]) -> Poll {
       "deadline" => deadline = parse_deadline(value, line)
       "choice" => choices.add(parse_named(value), line, choice_key)
       "member" => members.add(parse_member(value), line, account_key)
-      else => fail Mistake { line, message: "expected title:, deadline:, choice: or member:" }
+      "count" => add_ruling(edit by_post, :count, value, line)
+      "ignore" => add_ruling(edit by_post, :ignore, value, line)
+      else => fail Mistake {
+        line,
+        message: "expected title:, deadline:, choice:, member:, count: or ignore:",
+      }
     }
   }
 
@@ -56,12 +70,23 @@ pub fn parse(file: [u8]) -> Poll {
     deadline: deadline else fail Mistake { line: none, message: "the poll has no deadline" },
     choices: choices.all,
     members: members.all,
+    rulings: by_post,
   }
 }
 
 fn parse_deadline(text: Str, line: Int) -> Moment {
   input.parse_time(text)
     else fail Mistake { line, message: "expected a date and time such as {input.time_example}" }
+}
+
+fn add_ruling(edit by_post: Map<Int, Ruling>, kind: Kind, entry: Str, line: Int) {
+  ruling = rulings.parse(kind, entry, line)
+    else fail Mistake { line, message: "expected a ruling such as {kind.example}" }
+  if by_post.has(ruling.post) {
+    fail Mistake { line, message: "there's already a ruling on post #{ruling.post}" }
+  }
+
+  by_post[ruling.post] = ruling
 }
 
 // Reads "Name" or "Name = nickname, nickname".

@@ -26,7 +26,8 @@ test "a mistake is reported with its line" {
   expect mistake_in("{start}deadline: 2027-03-13 20:00") == "3: there's already a deadline"
   expect mistake_in("title: a\ntitle: b") == "2: there's already a title"
   expect mistake_in("title:") == "1: the title is blank"
-  expect mistake_in("{start}option: Lyme") == "3: expected title:, deadline:, choice: or member:"
+  expect mistake_in("{start}option: Lyme")
+    == "3: expected title:, deadline:, choice:, member:, count: or ignore:"
   expect mistake_in("{start}choice: Lyme = ?") == "3: a name or nickname has no letters or digits"
   expect mistake_in(['\n', 0xa3]) == "2: this isn't UTF-8 text"
 }
@@ -56,4 +57,21 @@ test "the @ hides neither a repeated nickname nor a blank one" {
     == `4: "dave" already stands for Dave Jones`
   expect mistake_in("{start}member: Ann = {each("@", "@ , Nan")}")
     == "3: a name or nickname has no letters or digits"
+}
+
+test "rulings may stand anywhere in the poll" {
+  poll = parse("Count: #7 Ann = Zoo\n{start}  ignore : #2 Bob; a joke")
+  expect poll.rulings == Map.of_pairs([
+    (7, Ruling { line: 1, post: 7, name: "Ann", words: "Zoo", note: none }),
+    (2, Ruling { line: 4, post: 2, name: "Bob", words: none, note: "a joke" }),
+  ])
+}
+
+test "a malformed ruling, or a second on the same post, is a mistake" {
+  expect mistake_in("{start}count: #7 Ann")
+    == "3: expected a ruling such as count: #7 Ann Lee = Zoo; a note"
+  expect mistake_in("{start}ignore: #7")
+    == "3: expected a ruling such as ignore: #7 Ann Lee; a note"
+  second = each("ignore: #7 Ann", "ignore: #07 Bob", "count: #7 Ann = Zoo")
+  expect mistake_in("{start}ignore: #7 Ann\n{second}") == "4: there's already a ruling on post #7"
 }
