@@ -1,25 +1,35 @@
 // Goes through the thread a post at a time, and keeps all that the tally has to mention.
 part proofs/count
 
-import ./ballots { Ballots, Choice, Doubt, Heading, Member, Request, Vote }
+import ./ballots { Ballots, Choice, Doubt, Heading, Member, Outcome, Request, Vote }
 import ./bold
 import ./history { Turn, posts_with, votes_after, withdrawn_in }
 import ./names { Names }
 import ./phrases { Context }
 import ./poll { Named, Poll, account_key, are_distinct }
+import ./rulings { Ruling }
 import ./tags
 import ./thread { Post }
 
 pub data Unclear { post: Heading, phrases: List<Text>, doubt: Doubt }
 pub data Emphasis { post: Int, phrase: Text }
 
+// A post that was ruled on. `phrases` is the bold that its author wrote.
+pub data Ruled { post: Heading, phrases: List<Text>, effect: Effect, note: Text? }
+pub type Effect = voted(Choice) | withdrew | ignored
+
+// A ruling that doesn't fit the thread, so that there's no count.
+pub data Refusal { ruling: Ruling, flaw: Flaw }
+pub type Flaw = no_such_post | written_by(Member) | late | unclear(Doubt)
+
 pub type Count {
   pub readonly ballots: Ballots,
   pub readonly last_post: Int? = none,                 // the last one that was in time
   pub readonly withdrawals: Map<Member, Int> = Map(),  // the post, if they haven't voted since
   pub readonly unclear: List<Unclear> = [],
-  pub readonly late: List<Heading> = [],  // only the posts that tried to vote or withdraw
+  pub readonly late: List<Heading> = [],       // only the posts that tried to vote or withdraw
   pub readonly emphasis: List<Emphasis> = [],  // in case one of these was meant as a vote
+  pub readonly ruled: List<Ruled> = [],
   pub readonly turns: ProofOnly<List<Turn>> = proof_only([]),  // every post so far
 }
   claim SpecMap.of(@ballots.live) == votes_after(@ballots.deadline, @turns)
@@ -51,20 +61,34 @@ spec fn is_owner(listed: [Named], member: Member, key: Text) -> Bool {
 }
 
 pub fn count(poll: Poll, posts: [Post]) -> Count {
+  // Only a ruling can be refused.
+  claim if poll.rulings.is_empty() { succeeds }
+
   // Each post has one turn, in order, and is judged by its own time and the poll's deadline.
-  claim result.ballots.deadline == poll.deadline
-  claim result.turns.size == posts.size
-  claim every i, turn in result.turns {
-    turn.post.number == posts[i].heading.number and turn.post.posted == posts[i].heading.posted
+  claim if succeeds {
+    result.ballots.deadline == poll.deadline and result.turns.size == posts.size
+  }
+
+  claim if succeeds {
+    every i, turn in result.turns {
+      turn.post.number == posts[i].heading.number and turn.post.posted == posts[i].heading.posted
+    }
   }
 
   // A turn only changes its own member's vote, and that's the owner of the account that posted.
-  claim every i, turn in result.turns {
-    is_owner(poll.members, turn.post.author, account_key(posts[i].heading.author))
+  claim if succeeds {
+    every i, turn in result.turns {
+      is_owner(poll.members, turn.post.author, account_key(posts[i].heading.author))
+    }
   }
 
   // Every live vote is for one of the poll's choices, so the standings leave none out.
-  claim every _, vote in result.ballots.live { is_listed(poll.choices, vote.choice) }
+  claim if succeeds {
+    every _, vote in result.ballots.live { is_listed(poll.choices, vote.choice) }
+  }
+
+  // This comes first, since a ruling that misses its post can make a later one look wrong.
+  check_posts_exist(poll.rulings, posts)
 
   choices = names_of(poll.choices)
   var roll = Roll.new(poll.members), so_far = Count { ballots: Ballots.new(poll.deadline) }
@@ -73,10 +97,26 @@ pub fn count(poll: Poll, posts: [Post]) -> Count {
 
     author = roll.admit(post.heading.author)
     context = Context { choices, members: roll.names, author }
-    so_far.add(Heading { ..post.heading, author }, read_post(bold.find(post.text), context))
+    heading = Heading { ..post.heading, author }
+    found = bold.find(post.text)
+    if poll.rulings.get(heading.number) is some(ruling) {
+      if roll.owner(ruling.name) != author { fail Refusal { ruling, flaw: :written_by(author) } }
+      so_far.add_ruled(heading, found, ruling, context)
+    } else {
+      _ = so_far.add(heading, read_post(found, context))
+    }
   }
 
   so_far
+}
+
+fn check_posts_exist(by_post: Map<Int, Ruling>, posts: [Post]) {
+  if by_post.is_empty() { return }
+
+  numbers = Set.of(posts.map(post => post.heading.number))
+  for number, ruling in by_post {
+    if not numbers.has(number) { fail Refusal { ruling, flaw: :no_such_post } }
+  }
 }
 
 // A post's bold phrases, divided by whether they ask for anything.
@@ -99,7 +139,7 @@ fn read_post(found: bold.Bold, context: Context) -> Reading {
   reading
 }
 
-fn Count.add(edit self, post: Heading, reading: Reading) {
+fn Count.add(edit self, post: Heading, reading: Reading) -> Outcome {
   claim @ballots.deadline == old @ballots.deadline
   claim @turns == old @turns + [Turn { post, requests: reading.requests }]
   claim every _, vote in @ballots.live {
@@ -108,7 +148,8 @@ fn Count.add(edit self, post: Heading, reading: Reading) {
   }
 
   @turns = proof_only(@turns + [Turn { post, requests: reading.requests }])
-  match @ballots.cast(post, reading.requests) {
+  outcome = @ballots.cast(post, reading.requests)
+  match outcome {
     :nothing => {}
     :late => @late.push(post)
     :voted(_) => _ = @withdrawals.swap_remove(post.author)
@@ -120,6 +161,30 @@ fn Count.add(edit self, post: Heading, reading: Reading) {
     @last_post = post.number
     for phrase in reading.emphasis { @emphasis.push(Emphasis { post: post.number, phrase }) }
   }
+
+  outcome
+}
+
+// What the author wrote is only kept to be shown.
+fn Count.add_ruled(edit self, post: Heading, written: bold.Bold, ruling: Ruling, context: Context) {
+  effect = if ruling.words is some(words) {
+    match @add(post, Reading { requests: phrases.requests(words, context) }) {
+      :voted(vote) => Effect.voted(vote.choice)
+      :withdrew => Effect.withdrew
+      :unclear(doubt) => fail Refusal { ruling, flaw: :unclear(doubt) }
+      :nothing if @ballots.is_in_time(post) => fail Refusal {
+        ruling,
+        flaw: :unclear(:not_understood),
+      }
+      :nothing | :late => fail Refusal { ruling, flaw: :late }
+    }
+  } else {
+    _ = @add(post, Reading {})
+    Effect.ignored
+  }
+
+  shown: List<Text> = if written.is_broken { [] } else { written.phrases }
+  @ruled.push(Ruled { post, phrases: shown, effect, note: ruling.note })
 }
 
 // What the tally says of a member's vote, beside an unclear post of theirs.
@@ -175,6 +240,8 @@ fn Roll.new(listed: [Named]) -> Roll {
 
   Roll { by_account, names: names_of(listed) }
 }
+
+fn Roll.owner(self, account: Str) -> Member? { @by_account.get(account_key(account)) }
 
 // Returns the member who posts under this name, who is added if they're new.
 fn Roll.admit(edit self, author: Str) -> Member {

@@ -177,3 +177,50 @@ test "each person has the one vote that their own accounts last gave, whatever t
   result = counted(written.map(((author, text)) => (author[..], text[..])), roles.poll_text())
   expect Map.of(result.ballots.live.values(), vote => (vote.member, vote.post)) == expected
 }
+
+test "a counted post is read as the ruling's words, whatever it holds" {
+  text = each("Hello", "[b]Lyme[/b]", "[b]unvote[/b]", "[b]park[/b], [b]really[/b]", "[b]Lyme")
+  posts = [("Ann", "[b]Tatton[/b]"), ("Ann", text), ("Bob", "[b]same as Ann[/b]")]
+  result = counted(posts, "{poll_text}\ncount: #2 Ann = zoo")
+  expect result.summary() == "Ann: Chester Zoo #2, Bob: Chester Zoo #3"
+  expect result.unclear.is_empty() and result.emphasis.is_empty() and result.withdrawals.is_empty()
+}
+
+test "an ignored post leaves the earlier vote standing, whatever it holds" {
+  text = each("Hello", "[b]Lyme[/b]", "[b]unvote[/b]", "[b]park[/b], [b]really[/b]", "[b]Lyme")
+  result = counted([("Ann", "[b]Tatton[/b]"), ("Ann", text)], "{poll_text}\nignore: #2 Ann")
+  expect result.summary() == "Ann: Tatton Park #1" and result.last_post == 2
+  expect result.unclear.is_empty() and result.emphasis.is_empty() and result.withdrawals.is_empty()
+}
+
+test "a ruling may withdraw or copy, as things stand at its post" {
+  posts = [("Ann", "[b]Zoo[/b]"), ("Bob", "Me too"), ("Ann", "No"), ("Bob", "Or not")]
+  rulings = """
+    count: #4 Bob = unvote zoo, vote Lyme
+    count: #3 Ann = unvote zoo
+    count: #2 Bob = same as Ann
+    """
+  expect counted(posts, "{poll_text}\n{rulings}").ruled.map(each => each.effect)
+    == [:voted("Chester Zoo"), :withdrew, :voted("Lyme Park")]
+}
+
+test "a member's later vote or withdrawal beats a ruling" {
+  ruled = "{poll_text}\n{each("count: #1 Ann = Lyme", "count: #1 Ann = unvote", "ignore: #1 Ann")}"
+  expect counted([("Ann", "[b]Zoo[/b]"), ("Ann", "[b]Zoo[/b]")], ruled).summary()
+    == "Ann: Chester Zoo #2"
+  expect counted([("Ann", "[b]Zoo[/b]"), ("Ann", "[b]unvote[/b]")], ruled).summary() == ""
+}
+
+// This is the open question in NOTES.md.
+test "a later withdrawal of a vote that was ruled away is listed as unclear" {
+  posts = [("Ann", "[b]Zoo[/b]"), ("Ann", "[b]unvote zoo[/b]")]
+  result = counted(posts, "{poll_text}\ncount: #1 Ann = Lyme")
+  expect result.summary() == "Ann: Lyme Park #1"
+  expect result.unclear.map(each => each.doubt) == [:not_their_vote("Chester Zoo")]
+}
+
+test "a ruling may name any account of the author's, in any case or spacing" {
+  name = each("Ann Lee", "ann   LEE", "Nan", "annie 52")
+  ruled = "{poll_text}\nmember: Ann Lee = @nan, @Annie 52\ncount: #1 {name} = Zoo"
+  expect counted([(each("Ann Lee", "NAN"), "Hello")], ruled).summary() == "Ann Lee: Chester Zoo #1"
+}

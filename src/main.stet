@@ -11,7 +11,7 @@ import ./thread
 // Counts the bold votes in a forum thread, and prints a tally that's ready to post. Reads the
 // thread from standard input if no file is named.
 data Options {
-  poll: cli.File,     // the deadline, choices and nicknames
+  poll: cli.File,     // the deadline, choices, nicknames and rulings
   thread: cli.File?,  // the posts
 }
 
@@ -35,7 +35,9 @@ fn tally(options: Options) -> Text {
     fail MistakeInFile { file: options.thread?.text() else "standard input", mistake }
   }
 
-  report.tally(rules, count(rules, posts))
+  report.tally(rules, count(rules, posts)) catch refusal {
+    fail MistakeInFile { file: options.poll.text(), mistake: report.mistake(refusal) }
+  }
 }
 
 fn main() -> u8 {

@@ -226,3 +226,70 @@ test "a choice's name may read as a question, but a withdrawal may not" with sce
       + "The vote for Is It Cake Night in #1 stands.",
   ]
 }
+
+const ruled_thread = """
+  #1 Margaret Okafor, 2027-03-01 09:00
+    Meet at [b]ten[/b].
+  #3 Bob, 2027-03-02 09:00
+    [b]Same as above[/b]
+  #4 mags1952, 2027-03-02 09:00
+    [b]Zoo[/b]
+  #5 Mags, 2027-03-12 20:01
+    [b]Zoo[/b]
+  """
+
+const four_choices = "{two_choices}choice: Tatton Park\nchoice: Ten Pin Bowling\n"
+
+fn run_with(poll_text: Str, thread_text: Str) -> CommandResult {
+  var run = CommandResult {}
+  scenarios.run(main, autostart: false, () => {
+    write_file("poll", poll_text)
+    run = run_command("poll", input: thread_text)
+  })
+
+  run
+}
+
+// Why `ruled_thread` gets no tally with these rulings, which begin on line 7 of the poll.
+fn refusal_of(rulings: Str) -> Text {
+  run = run_with("{four_choices}member: Margaret Okafor = Mags, @mags1952\n{rulings}", ruled_thread)
+  expect run.exit_code == 1 and run.stdout == ""
+  run.stderr.trim_prefix("votes: poll:").trim_end()
+}
+
+test "a ruling on a post that isn't in the thread is refused" with scenarios {
+  expect refusal_of("ignore: #1 Margaret Okafor\nignore: #2 Bob")
+    == "8: post #2 isn't in the thread"
+  expect refusal_of("count: #3 Bob = unvote zoo\ncount: #9 Bob = Zoo")
+    == "8: post #9 isn't in the thread"
+}
+
+test "a ruling has to name an account of the member who wrote the post" with scenarios {
+  name = each("Mags", "Margaret", "@mags1952", "Bob", "Margaret Okafor = Zoo")
+  expect refusal_of("ignore: #4 {name}")
+    == "7: post #4 is by Margaret Okafor, and \"{name}\" isn't an account of theirs"
+  expect refusal_of("count: #1 Mags = Zoo")
+    == `7: post #1 is by Margaret Okafor, and "Mags" isn't an account of theirs`
+  expect refusal_of("ignore: #5 Margaret Okafor")
+    == `7: post #5 is by Mags, and "Margaret Okafor" isn't an account of theirs`
+}
+
+test "a late post can't be counted" with scenarios {
+  expect refusal_of("count: #5 Mags = {each("Zoo", "unvote", "the park", "Brilliant")}")
+    == "7: post #5 came after the deadline, so it can't be counted"
+}
+
+test "words that wouldn't be clear at that point are refused with the reason" with scenarios {
+  (words, reason) = each(
+    ("the park", "could mean Lyme Park or Tatton Park"),
+    ("Brilliant", "doesn't plainly name one choice"),
+    ("Zoo?", "doesn't plainly name one choice"),
+    ("[s]Zoo[/s]", "doesn't plainly name one choice"),
+    ("same as Bob", "doesn't name another member"),
+    ("same as Mags", "Margaret Okafor had no vote to copy"),
+    ("unvote zoo", "had no vote for Chester Zoo to withdraw"),
+    ("unvote zoo, vote zoo", "asks for different things"),
+  )
+  expect refusal_of("ignore: #1 mags1952\ncount: #3 Bob = {words}")
+    == "8: post #3 can't be counted with these words: {reason}"
+}

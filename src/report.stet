@@ -5,7 +5,8 @@ import printf
 import unicode
 import zone
 import ./ballots { Doubt, Vote }
-import ./count { Count, Standing, Unclear, standings }
+import ./count { Count, Refusal, Standing, Unclear, standings }
+import ./input { Mistake }
 import ./poll { Poll }
 
 const max_excerpt_size = 60  // in the characters that a reader sees
@@ -130,6 +131,19 @@ fn reason(doubt: Doubt) -> Text {
     :conflicting => "asks for different things"
     :broken_tags => "the post's tags don't pair up"
   }
+}
+
+// What the organiser is told in place of a tally.
+pub fn mistake(refusal: Refusal) -> Mistake {
+  ruling = refusal.ruling
+  problem = match refusal.flaw {
+    :no_such_post => "isn't in the thread"
+    :written_by(member) => "is by {member}, and \"{ruling.name}\" isn't an account of theirs"
+    :late => "came after the deadline, so it can't be counted"
+    :unclear(doubt) => "can't be counted with these words: {reason(doubt)}"
+  }
+
+  Mistake { line: ruling.line, message: "post #{ruling.post} {problem}" }
 }
 
 fn section(title: Str, body: Str) -> Text {
