@@ -187,7 +187,7 @@ fn Count.add_ruled(edit self, post: Heading, written: bold.Bold, ruling: Ruling,
   @ruled.push(Ruled { post, phrases: shown, effect, note: ruling.note })
 }
 
-// What the tally says of a member's vote, beside an unclear post of theirs.
+// What the tally says of a member's vote, beside a post of theirs that's unclear or ruled on.
 pub type Sequel = stands(Vote) | no_vote | voted_since(Int) | withdrew_since(Int)
 
 pub fn Count.sequel(self, post: Heading) -> Sequel {

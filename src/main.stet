@@ -35,9 +35,15 @@ fn tally(options: Options) -> Text {
     fail MistakeInFile { file: options.thread?.text() else "standard input", mistake }
   }
 
-  report.tally(rules, count(rules, posts)) catch refusal {
+  tally_of(rules, posts) catch refusal {
     fail MistakeInFile { file: options.poll.text(), mistake: report.mistake(refusal) }
   }
+}
+
+fn tally_of(rules: poll.Poll, posts: [thread.Post]) -> Text {
+  counted = count(rules, posts)
+  if rules.rulings.is_empty() { return report.tally(rules, counted, unruled: counted) }
+  report.tally(rules, counted, unruled: count(rules.without_rulings(), posts))
 }
 
 fn main() -> u8 {

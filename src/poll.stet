@@ -23,6 +23,8 @@ pub data Poll {
   rulings: Map<Int, Ruling>,  // by the number of the post
 }
 
+pub fn Poll.without_rulings(self) -> Poll { Poll { ..self, rulings: Map() } }
+
 pub spec fn are_distinct(listed: [Named]) -> Bool {
   every later in 0..listed.size {
     every earlier in 0..later { listed[earlier].name != listed[later].name }

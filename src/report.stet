@@ -4,8 +4,8 @@ part proofs/report
 import printf
 import unicode
 import zone
-import ./ballots { Doubt, Vote }
-import ./count { Count, Refusal, Standing, Unclear, standings }
+import ./ballots { Doubt, Heading, Vote }
+import ./count { Count, Refusal, Ruled, Sequel, Standing, Unclear, standings }
 import ./input { Mistake }
 import ./poll { Poll }
 
@@ -25,16 +25,18 @@ spec fn is_style(text: [u8], at: Int) -> Bool {
 }
 
 // The whole tally is a quotation, so that its bold lines don't vote once it's posted in the thread.
-pub fn tally(poll: Poll, count: Count) -> Text {
+// `unruled` is the count that the same thread gives with no rulings.
+pub fn tally(poll: Poll, count: Count, unruled: Count) -> Text {
   claim result.starts_with("[quote]\n") and result.ends_with("\n[/quote]\n")
   claim result.size >= 18 and is_inert(result.bytes[8..result.size - 10])
 
   ranked = standings(count.ballots, poll.choices)
   sections = [
     introduction(poll, count),
-    ranked.map(standing_lines).join("\n"),
+    ranked.map(standing => standing_lines(standing, poll)).join("\n"),
     verdict(ranked),
-    section("Withdrawn", withdrawals(count)),
+    section("Organiser's rulings", ruling_lines(poll, count, unruled)),
+    section("Withdrawn", withdrawals(count, poll)),
     section("Unclear votes", count.unclear.map(unclear => unclear_line(unclear, count)).join("\n")),
     section(
       "After the deadline",
@@ -47,7 +49,7 @@ pub fn tally(poll: Poll, count: Count) -> Text {
   ]
 
   // The prover needs the standings, the late posts and the other bold text pointed out.
-  prove is_inert(sections[1]) and is_inert(sections[5]) and is_inert(sections[6])
+  prove is_inert(sections[1]) and is_inert(sections[6]) and is_inert(sections[7])
   body = sections.filter(text => not text.is_empty()).join("\n\n")
   prove is_inert(body)
   "[quote]\n{body}\n[/quote]\n"
@@ -66,22 +68,26 @@ fn introduction(poll: Poll, count: Count) -> Text {
   "[b]{plain(poll.title)}[/b]\nDeadline: {plain(deadline)}. {extent}"
 }
 
-fn standing_lines(standing: Standing) -> Text {
+fn standing_lines(standing: Standing, poll: Poll) -> Text {
   claim is_inert(result)
 
   line = "[b]{plain(standing.choice)}: {standing.votes.size.with_noun("vote", "votes")}[/b]"
   if standing.votes.is_empty() {
     line
   } else {
-    "{line} - {standing.votes.map(supporter).join(", ")}"
+    "{line} - {standing.votes.map(vote => supporter(vote, poll)).join(", ")}"
   }
 }
 
-fn supporter(vote: Vote) -> Text {
+fn supporter(vote: Vote, poll: Poll) -> Text {
   claim is_inert(result)
 
-  other = vote.copied_from else return credit(vote.member, vote.post)
-  "{plain(vote.member)} (#{vote.post}, same as {plain(other)})"
+  copying = if vote.copied_from is some(other) { ", same as {plain(other)}" } else { "" }
+  credit(vote.member, vote.post, "{copying}{ruled_mark(vote.post, poll)}")
+}
+
+fn ruled_mark(post: Int, poll: Poll) -> Str {
+  if poll.rulings.has(post) { ", ruled" } else { "" }
 }
 
 fn verdict(ranked: [Standing]) -> Text {
@@ -97,26 +103,64 @@ fn verdict(ranked: [Standing]) -> Text {
   "Tied: {series(leaders, "and")}, each with {share}."
 }
 
-fn withdrawals(count: Count) -> Text {
+fn ruling_lines(poll: Poll, count: Count, unruled: Count) -> Text {
+  claim is_inert(result)
+
+  if count.ruled.is_empty() { return "" }
+
+  lines = count.ruled.map(ruled => ruling_line(ruled, count)).join("\n")
+  "{lines}\nWithout these rulings: \"{verdict(standings(unruled.ballots, poll.choices))}\""
+}
+
+fn ruling_line(ruled: Ruled, count: Count) -> Text {
+  claim is_inert(result)
+
+  effect = match ruled.effect {
+    :voted(choice) => "counted for {plain(choice)}"
+    :withdrew => "counted as a withdrawal"
+    :ignored => "ignored"
+  }
+
+  note = if ruled.note is some(text) { " ({plain(text)})" } else { "" }
+  line = "{post_with_excerpts(ruled.post, ruled.phrases)}: {effect}{note}."
+  sequel = count.sequel(ruled.post)
+  if ruled.effect is :ignored or sequel is :voted_since(_) | :withdrew_since(_) {
+    "{line} {ending(sequel)}"
+  } else {
+    line
+  }
+}
+
+fn withdrawals(count: Count, poll: Poll) -> Text {
   claim is_inert(result)
 
   in_order = count.withdrawals.entry_list().sorted_by(entry => entry.value)
-  in_order.map(entry => credit(entry.key, entry.value)).join(", ")
+  in_order.map(entry => credit(entry.key, entry.value, ruled_mark(entry.value, poll))).join(", ")
 }
 
 fn unclear_line(unclear: Unclear, count: Count) -> Text {
   claim is_inert(result)
 
-  post = unclear.post
-  written = unclear.phrases.map(phrase => " {excerpt(phrase)}").join(",")
-  since = match count.sequel(post) {
+  start = post_with_excerpts(unclear.post, unclear.phrases)
+  "{start}: {reason(unclear.doubt)}. {ending(count.sequel(unclear.post))}"
+}
+
+fn post_with_excerpts(post: Heading, phrases: [Text]) -> Text {
+  claim is_inert(result)
+
+  written = phrases.map(phrase => " {excerpt(phrase)}").join(",")
+  "{credit(post.author, post.number)}{written}"
+}
+
+fn ending(sequel: Sequel) -> Text {
+  claim is_inert(result)
+
+  match sequel {
     :stands(vote) => "The vote for {plain(vote.choice)} in #{vote.post} stands."
     :no_vote => "No vote is counted."
     :voted_since(number) => "Has since voted in #{number}."
     :withdrew_since(number) => "Has since withdrawn in #{number}."
   }
-
-  "{credit(post.author, post.number)}{written}: {reason(unclear.doubt)}. {since}"
 }
 
 fn reason(doubt: Doubt) -> Text {
@@ -152,7 +196,7 @@ fn section(title: Str, body: Str) -> Text {
   if body.is_empty() { "" } else { "[u]{title}[/u]\n{body}" }
 }
 
-fn credit(member: Str, post: Int) -> Text { "{plain(member)} (#{post})" }
+fn credit(member: Str, post: Int, marks: Str = "") -> Text { "{plain(member)} (#{post}{marks})" }
 
 // Joins two or more names, as in "A, B or C".
 fn series(names: [Text], conjunction: Str) -> Text {

@@ -13,7 +13,8 @@ fn tally_of(posts: [(Str, Str)]) -> Text {
     numbered.push(thread.Post { heading, text })
   }
 
-  tally(poll, count.count(poll, numbered))
+  counted = count.count(poll, numbered)
+  tally(poll, counted, unruled: counted)
 }
 
 test "an empty thread" {
@@ -105,7 +106,8 @@ test "no title, choice, member or excerpt brings its brackets into the tally" {
     #7 Dan [s], 2027-03-12 20:01
       [b]Zoo[/b]
     """)
-  expect tally(poll, count.count(poll, posts)).lines() == [
+  counted = count.count(poll, posts)
+  expect tally(poll, counted, unruled: counted).lines() == [
     "[quote]",
     "[b](/quote)(b)Zoo(/b)\u{fffd}[/b]",
     "Deadline: Friday 12 March 2027 at 20:00. Counted up to post #6.",
