@@ -62,6 +62,33 @@ test "the whole tally matches a simple model" (posts: List<model.Post>) with sce
   })
 }
 
+// Like an organiser, this takes out each ruling that's refused, and counts again.
+test "rulings are refused or shown as in the model" (drawn: List<(model.Post, model.Ruling?)>)
+    with scenarios {
+  posts = drawn.map(each => each.0)
+  var rulings: model.Rulings = Map()
+  for index, (_, ruling) in drawn {
+    if ruling is some(given) { rulings[index] = given }
+  }
+
+  scenarios.run(main, autostart: false, () => {
+    write_file("thread", model.thread_text(posts))
+    loop {
+      write_file("poll", "{model.rulings_text(posts, rulings)}{model.poll_text}")
+      run = run_command("poll thread")
+      expected = model.tally_text(posts, rulings) catch refused {
+        stderr = "votes: poll:{posts.size - refused.index}: {refused.message}\n"
+        expect run == CommandResult { exit_code: 1, stderr }
+        _ = rulings.swap_remove(refused.index)
+        continue
+      }
+
+      expect run == CommandResult { stdout: expected }
+      break
+    }
+  })
+}
+
 test "posting the tally changes only how far it has counted" with scenarios {
   with_example(() => {
     tally = example_tally.utf8_lossy()

@@ -93,8 +93,51 @@ pub fn thread_text(posts: [Post]) -> Text {
   text
 }
 
+table Note | written: Str                  | shown: Str {
+  absent   | ""                            | ""
+  blank    | "; "                          | ""
+  tagged   | "; [/quote]; [b]zoo[/b] = ok" | " ((/quote); (b)zoo(/b) = ok)"
+}
+
+type Naming = as_posted | other_name | anyone(Name)
+
+// One with no request ignores its post.
+pub data Ruling { naming: Naming, request: Request?, note: Note }
+pub type Rulings = Map<Int, Ruling>  // by the post's index
+
+fn Ruling.name_for(self, post: Post) -> Name {
+  match @naming {
+    :as_posted => post.author
+    :other_name => Name { ..post.author, is_full: not post.author.is_full }
+    :anyone(name) => name
+  }
+}
+
+// The poll's lines for the rulings, with the last post first. A post with none has a blank line.
+pub fn rulings_text(posts: [Post], rulings: Rulings) -> Text {
+  var text = ""
+  for index, post in reverse posts {
+    if rulings.get(index) is some(ruling) {
+      subject = "#{number_of(index)} {ruling.name_for(post).written()}"
+      text.add(match ruling.request {
+        some(request) => "count: {subject} = {request.written()}{ruling.note.written}"
+        none => "ignore: {subject}{ruling.note.written}"
+      })
+    }
+
+    text.add("\n")
+  }
+
+  text
+}
+
 // A member's latest clear post, which is a withdrawal if it has no outing.
-data Position { number: Int = 0, outing: Outing? = none, copied: Person? = none }
+data Position {
+  number: Int = 0,
+  outing: Outing? = none,
+  copied: Person? = none,
+  is_ruled: Bool = false,
+}
 
 // `names` has how each member is shown, or none if they're unknown so far.
 data Club { positions: List<Position>, names: List<Text?> }
@@ -164,7 +207,8 @@ fn Club.credits(self, outing: Outing?) -> List<Text> {
     position = @positions[Int(person)]
     if position.number == 0 or position.outing != outing { continue }
     note = if position.copied is some(other) { ", same as {@name(other)}" } else { "" }
-    credits.push("{@name(person)} (#{position.number}{note})")
+    mark = if position.is_ruled { ", ruled" } else { "" }
+    credits.push("{@name(person)} (#{position.number}{note}{mark})")
   }
 
   credits
@@ -202,63 +246,125 @@ fn Club.verdict(self) -> Text {
   }
 }
 
-// `before` is the author's position when they made the post.
-data Unclear { author: Person, before: Position, start_of_line: Text }
+// A post that's unclear or ruled on. `then` is the author's position just after it.
+data Entry { author: Person, then: Position, start_of_line: Text, is_counted: Bool = false }
 
-fn Club.unclear_line(self, unclear: Unclear) -> Text {
-  now = @positions[Int(unclear.author)]
-  sequel = match (now == unclear.before, now.outing) {
+fn Club.line(self, entry: Entry) -> Text {
+  now = @positions[Int(entry.author)]
+  if entry.is_counted and now == entry.then { return "{entry.start_of_line}." }
+
+  sequel = match (now == entry.then, now.outing) {
     (true, some(outing)) => "The vote for {outing.full_name} in #{now.number} stands."
     (true, none) => "No vote is counted."
     (false, some(_)) => "Has since voted in #{now.number}."
     (false, none) => "Has since withdrawn in #{now.number}."
   }
 
-  "{unclear.start_of_line}. {sequel}"
+  "{entry.start_of_line}. {sequel}"
 }
 
 fn section(title: Str, items: [Text], separator: Str) -> Text {
   if items.is_empty() { "" } else { "\n[u]{title}[/u]\n{items.join(separator)}\n" }
 }
 
-pub fn tally_text(posts: [Post]) -> Text {
+// The post as it's read. A ruling's request takes the place of all its bold.
+fn Post.as_ruled(self, ruling: Ruling?) -> Post {
+  given = ruling else return self
+  requests: Requests = if given.request is some(request) { [request] } else { [] }
+  Post { ..self, requests, aside: :nothing }
+}
+
+// Why the ruling is a mistake, if it is.
+fn Club.flaw(self, post: Post, ruling: Ruling) -> Text? {
+  author = post.author.person
+  name = ruling.name_for(post)
+  if name.person != author {
+    return "is by {@name(author)}, and \"{name.written()}\" isn't an account of theirs"
+  }
+
+  if ruling.request is none { return none }
+  if post.minutes_late > 0 { return "came after the deadline, so it can't be counted" }
+  "can't be counted with these words: {try @doubt(post.as_ruled(ruling))}"
+}
+
+// This is called just after the post has taken effect.
+fn Club.ruling_entry(self, post: Post, ruling: Ruling, credit: Str) -> Entry {
+  author = post.author.person
+  var excerpts = post.requests.map(request => " \"{request.written()}\"")
+  if post.aside is :emphasis { excerpts.push(" \"Brilliant\"") }
+  if post.aside is :stray_tag | :split_strikeout { excerpts.clear() }
+
+  effect: Text = match (ruling.request, @outing_of(author)) {
+    (none, _) => "ignored"
+    (some(_), some(outing)) => "counted for {outing.full_name}"
+    (some(_), none) => "counted as a withdrawal"
+  }
+
+  Entry {
+    author,
+    then: @positions[Int(author)],
+    start_of_line: "{credit}{excerpts.join(",")}: {effect}{ruling.note.shown}",
+    is_counted: ruling.request is not none,
+  }
+}
+
+pub data Refused { index: Int, message: Text }
+
+// The club at the end of the thread, and the tally.
+fn follow(posts: [Post], rulings: Rulings) -> (Club, Text) {
   var club = Club {
     positions: List.filled(4, Position {}),
     names: ["Ann Lee", "Robert", none, none],
   }
 
-  var unclear = List<Unclear>(), late = List<Text>(), emphasis = List<Text>()
+  var unclear = List<Entry>(), ruled = List<Entry>(), late = List<Text>(), emphasis = List<Text>()
   var extent = "No posts to count."
-  for index, post in posts {
+  for index, written in posts {
+    ruling = rulings.get(index)
+    post = written.as_ruled(ruling)
     number = number_of(index)
     author = post.author.person
     if club.names[Int(author)] is none { club.names[Int(author)] = "{post.author.written()}" }
+    if ruling is some(given) and club.flaw(written, given) is some(flaw) {
+      fail Refused { index, message: "post #{number} {flaw}" }
+    }
+
     credit = "{club.name(author)} (#{number})"
     is_broken = post.aside is :stray_tag | :split_strikeout
     if post.minutes_late > 0 {
       if is_broken or not post.requests.is_empty() { late.push(credit) }
-      continue
+    } else {
+      extent = "Counted up to post #{number}."
+      if post.aside is :emphasis { emphasis.push("\"Brilliant\" (#{number})") }
+      if club.doubt(post) is some(doubt) {
+        excerpts = post.requests.map(request => " \"{request.written()}\"").join(",")
+        start_of_line = if is_broken { "{credit}: {doubt}" } else { "{credit}{excerpts}: {doubt}" }
+        unclear.push(Entry { author, then: club.positions[Int(author)], start_of_line })
+      } else if not post.requests.is_empty() {
+        club.positions[Int(author)] = club.position_after(post, number)
+        club.positions[Int(author)].is_ruled = ruling is not none
+      }
     }
 
-    extent = "Counted up to post #{number}."
-    if post.aside is :emphasis { emphasis.push("\"Brilliant\" (#{number})") }
-    if club.doubt(post) is some(doubt) {
-      excerpts = post.requests.map(request => " \"{request.written()}\"").join(",")
-      start_of_line = if is_broken { "{credit}: {doubt}" } else { "{credit}{excerpts}: {doubt}" }
-      unclear.push(Unclear { author, before: club.positions[Int(author)], start_of_line })
-    } else if not post.requests.is_empty() {
-      club.positions[Int(author)] = club.position_after(post, number)
-    }
+    if ruling is some(given) { ruled.push(club.ruling_entry(written, given, credit)) }
+  }
+
+  var ruling_lines = ruled.map(each => club.line(each))
+  if not rulings.is_empty() {
+    ruling_lines.push("Without these rulings: \"{follow(posts, Map()).0.verdict()}\"")
   }
 
   parts: List<Text> = [
     "[quote]\n[b]March outing[/b]\nDeadline: Friday 12 March 2027 at 20:30. {extent}\n",
     "\n{club.standings()}\n{club.verdict()}\n",
+    section("Organiser's rulings", ruling_lines, "\n"),
     section("Withdrawn", club.credits(none), ", "),
-    section("Unclear votes", unclear.map(each => club.unclear_line(each)), "\n"),
+    section("Unclear votes", unclear.map(each => club.line(each)), "\n"),
     section("After the deadline", late, ", "),
     section("Other bold text, not read as votes", emphasis, ", "),
     "[/quote]\n",
   ]
-  parts.join("")
+  (club, parts.join(""))
 }
+
+pub fn tally_text(posts: [Post], rulings: Rulings = Map()) -> Text { follow(posts, rulings).1 }
