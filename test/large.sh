@@ -22,6 +22,23 @@ expect_line '[b]Lyme Park: 749 votes[/b]'
 expect_line '[b]Chester Zoo: 251 votes[/b]'
 expect_line 'In the lead: Lyme Park, with 749 of 1,000 votes.'
 
+# Every post is ruled on, the last first. The final round is ignored, and the others give the odd
+# members Lyme.
+awk 'BEGIN {
+  for (post = 100000; post >= 1; post--) {
+    member = (post - 1) % 1000 + 1
+    if (post > 99000) printf "ignore: #%d Member %d; a joke\n", post, member
+    else printf "count: #%d Member %d = %s\n", post, member, member % 2 ? "lyme" : "zoo"
+  }
+}' | cat poll - > ruled
+"$PROGRAM" ruled thread > tally
+expect_line 'Tied: Chester Zoo and Lyme Park, each with 500 of 1,000 votes.'
+expect_line 'Member 1 (#1) "zoo": counted for Lyme Park. Has since voted in #98001.'
+expect_line 'Member 3 (#99003) "lyme": ignored (a joke). The vote for Lyme Park in #98003 stands.'
+expect_line 'Without these rulings: "In the lead: Lyme Park, with 749 of 1,000 votes."'
+shown=$(grep -cE ': (counted for|ignored) ' tally)
+[ "$shown" -eq 100000 ] || { echo "expected 100000 rulings, not $shown"; exit 1; }
+
 # Each post repeats one thing 200,000 times, and ends in a vote.
 awk 'function post(before, repeated, after,   i) {
   number++
@@ -44,3 +61,15 @@ BEGIN {
 "$PROGRAM" poll < thread > tally
 expect_line '[b]Chester Zoo: 5 votes[/b]'
 expect_line '[b]Lyme Park: 0 votes[/b]'
+
+# One ruling has 200,000 words and as long a note, and is on the post with 200,000 bold phrases.
+awk 'BEGIN {
+  printf "count: #3 Member 3 = "
+  for (i = 0; i < 200000; i++) printf "vote "
+  printf "lyme; "
+  for (i = 0; i < 200000; i++) printf "[b] "
+  printf "the end\n"
+}' | cat poll - > ruled
+"$PROGRAM" ruled thread > tally
+expect_line '[b]Lyme Park: 1 vote[/b] - Member 3 (#3, ruled)'
+expect_line '(b) the end).'
