@@ -3,7 +3,7 @@ part proofs/count
 
 import ./ballots { Ballots, Choice, Doubt, Heading, Member, Outcome, Request, Vote }
 import ./bold
-import ./history { Turn, posts_with, votes_after, withdrawn_in }
+import ./history { Turn, fate_of, posts_with, vote_of, votes_after, withdrawn_in }
 import ./names { Names }
 import ./phrases { Context }
 import ./poll { Named, Poll, account_key, are_distinct }
@@ -60,6 +60,26 @@ spec fn is_owner(listed: [Named], member: Member, key: Text) -> Bool {
   }
 }
 
+// This is what became of the last of these posts.
+spec fn is_effect(effect: Effect, deadline: Moment, turns: [Turn]) -> Bool {
+  turn = turns.last() else return false
+  live = votes_after(deadline, turns[..turns.size - 1])
+  fate = fate_of(deadline, live, turn)
+  match effect {
+    :voted(choice) => fate is :voted and vote_of(live, turn)?.choice == choice
+    :withdrew => fate is :withdrew
+    :ignored => fate is :nothing
+  }
+}
+
+// The entry is for the last of these posts, and says truly what the ruling made of it.
+spec fn Ruled.reports(self, ruling: Ruling, deadline: Moment, turns: [Turn]) -> Bool {
+  turns.last()?.post == @post
+    and @note == ruling.note
+    and (@effect is :ignored) == (ruling.words is none)
+    and is_effect(@effect, deadline, turns)
+}
+
 pub fn count(poll: Poll, posts: [Post]) -> Count {
   // Only a ruling can be refused.
   claim if poll.rulings.is_empty() { succeeds }
@@ -87,13 +107,52 @@ pub fn count(poll: Poll, posts: [Post]) -> Count {
     every _, vote in result.ballots.live { is_listed(poll.choices, vote.choice) }
   }
 
+  // Every ruling is listed, and nothing else is.
+  claim if succeeds {
+    every number, _ in poll.rulings {
+      any ruled in result.ruled { ruled.post.number == number }
+    }
+  }
+
+  claim if succeeds {
+    result.ruled.map(ruled => ruled.post)
+      == result.turns.map(turn => turn.post).filter(post => poll.rulings.has(post.number))
+  }
+
+  // A ruling names an account of the author's, takes effect, and is listed with that effect.
+  claim if succeeds {
+    every i, turn in result.turns {
+      if poll.rulings.get(turn.post.number) is some(ruling) {
+        is_owner(poll.members, turn.post.author, account_key(ruling.name))
+          and any ruled in result.ruled {
+            ruled.reports(ruling, poll.deadline, result.turns[..i + 1])
+          }
+      }
+    }
+  }
+
   // This comes first, since a ruling that misses its post can make a later one look wrong.
   check_posts_exist(poll.rulings, posts)
 
   choices = names_of(poll.choices)
   var roll = Roll.new(poll.members), so_far = Count { ballots: Ballots.new(poll.deadline) }
-  for post in posts {
+  for done, post in posts {
     invariant roll.is_sound(poll.members)
+    invariant so_far.turns.size == done and so_far.ballots.deadline == poll.deadline
+    invariant every i, turn in so_far.turns { turn.post.number == posts[i].heading.number }
+    invariant so_far.ruled.map(ruled => ruled.post)
+      == so_far.turns.map(turn => turn.post).filter(each => poll.rulings.has(each.number))
+    invariant every turn in so_far.turns {
+      if poll.rulings.get(turn.post.number) is some(ruling) {
+        is_owner(poll.members, turn.post.author, account_key(ruling.name))
+      }
+    }
+
+    invariant every i, turn in so_far.turns {
+      if poll.rulings.get(turn.post.number) is some(ruling) {
+        any ruled in so_far.ruled { ruled.reports(ruling, poll.deadline, so_far.turns[..i + 1]) }
+      }
+    }
 
     author = roll.admit(post.heading.author)
     context = Context { choices, members: roll.names, author }
@@ -111,6 +170,10 @@ pub fn count(poll: Poll, posts: [Post]) -> Count {
 }
 
 fn check_posts_exist(by_post: Map<Int, Ruling>, posts: [Post]) {
+  claim succeeds == every number, _ in by_post {
+    any post in posts { post.heading.number == number }
+  }
+
   if by_post.is_empty() { return }
 
   numbers = Set.of(posts.map(post => post.heading.number))
@@ -142,6 +205,13 @@ fn read_post(found: bold.Bold, context: Context) -> Reading {
 fn Count.add(edit self, post: Heading, reading: Reading) -> Outcome {
   claim @ballots.deadline == old @ballots.deadline
   claim @turns == old @turns + [Turn { post, requests: reading.requests }]
+  claim @ruled == old @ruled
+  claim match result {
+    :voted(vote) => is_effect(:voted(vote.choice), @ballots.deadline, @turns)
+    :withdrew => is_effect(:withdrew, @ballots.deadline, @turns)
+    :nothing | :late | :unclear(_) => true
+  }
+
   claim every _, vote in @ballots.live {
     reading.requests.has(:choose(vote.choice))
       or any _, earlier in old @ballots.live { earlier.choice == vote.choice }
@@ -167,6 +237,20 @@ fn Count.add(edit self, post: Heading, reading: Reading) -> Outcome {
 
 // What the author wrote is only kept to be shown.
 fn Count.add_ruled(edit self, post: Heading, written: bold.Bold, ruling: Ruling, context: Context) {
+  claim @ballots.deadline == old @ballots.deadline
+  claim @turns.last() is some(turn) and @turns == old @turns + [turn] and turn.post == post
+  claim every _, vote in @ballots.live {
+    context.choices.has(vote.choice)
+      or any _, earlier in old @ballots.live { earlier.choice == vote.choice }
+  }
+
+  claim if succeeds {
+    @ruled.last() is some(ruled)
+      and @ruled == old @ruled + [ruled]
+      and ruled.post == post
+      and ruled.reports(ruling, @ballots.deadline, @turns)
+  }
+
   effect = if ruling.words is some(words) {
     match @add(post, Reading { requests: phrases.requests(words, context) }) {
       :voted(vote) => Effect.voted(vote.choice)
