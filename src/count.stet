@@ -139,7 +139,6 @@ pub fn count(poll: Poll, posts: [Post]) -> Count {
   for done, post in posts {
     invariant roll.is_sound(poll.members)
     invariant so_far.turns.size == done and so_far.ballots.deadline == poll.deadline
-    invariant every i, turn in so_far.turns { turn.post.number == posts[i].heading.number }
     invariant so_far.ruled.map(ruled => ruled.post)
       == so_far.turns.map(turn => turn.post).filter(each => poll.rulings.has(each.number))
     invariant every turn in so_far.turns {

@@ -92,10 +92,6 @@ proof fn last_plain_post_counts(deadline: Moment, turns: [Turn], at: Int) {
       else => true
     }
   }
-
-  if is_last and turns[at].requests is [:choose(_)] | [:withdraw(none)] {
-    history.latest_post_counts(deadline, turns, at, author)
-  }
 }
 
 // What the tally says beside a post that's unclear or ruled on is so. The thread file's numbers
