@@ -1,15 +1,16 @@
 # votes
 
 Counts the bold votes in a forum thread, and prints a tally that's ready to post there. It follows
-nicknames, abbreviations, withdrawals, changes of mind and "same as", up to a deadline.
+nicknames, abbreviations, withdrawals, changes of mind and "same as", up to a deadline. Where it
+misreads a post, the organiser can rule on it, and the tally shows that she has.
 
     stet build
     tmp/main example/poll.txt example/thread.txt
 
 That prints [example/tally.txt](example/tally.txt): each choice with its supporters and their post
-numbers, and then withdrawals, unclear votes and late ones. With no second file, the thread is read
-from standard input. It exits with 1 for a mistake in a file, which it names by line, with 2 for a
-wrong argument or a file that can't be read, and with 3 if the tally can't be written.
+numbers, and then any rulings, withdrawals, unclear votes and late ones. With no second file, the
+thread is read from standard input. It exits with 1 for a mistake in a file, which it names by line,
+with 2 for a wrong argument or a file that can't be read, and with 3 if the tally can't be written.
 
 ## The two files
 Both are UTF-8. The poll needs a deadline and at least one choice. Nicknames go after `=`, and a
@@ -48,6 +49,39 @@ Nothing inside `[quote]`, `[s]` or `[code]` votes. Other bold text is listed at 
 tally, so that a misspelled vote can be spotted. Add it as a nickname, and count again.
 [NOTES.md](NOTES.md) has the finer rules.
 
+## Rulings
+The example's tally has an unclear post:
+
+    Priya (#7) "the park": could mean Lyme Park or Tatton Park. The vote for Science and Industry Museum in #3 stands.
+
+If you know what she meant, copy the post's number and her name into a `count:` line, anywhere in
+the poll, and count again. Use `ignore:` for a post whose bold wasn't meant as a vote. Anything
+after the first `;` is a note.
+
+    count: #7 Priya = Tatton; she told me on Sunday
+    ignore: #8 Colin; he was only joking
+
+`count:` reads the post as if the words after `=` were its one bold phrase, so they may vote,
+withdraw or say "same as". `ignore:` reads it as having no bold, so any earlier vote stands. Either
+replaces whatever the post holds, and the member's later vote or withdrawal still wins.
+
+Priya is now listed for Tatton Park as `Priya (#7, ruled)`, and this follows the verdict:
+
+    [u]Organiser's rulings[/u]
+    Priya (#7) "the park": counted for Tatton Park (she told me on Sunday).
+    Colin (#8) "Ches. Zoo": ignored (he was only joking). No vote is counted.
+    Without these rulings: "In the lead: Lyme Park, with 3 of 6 votes."
+
+A ruling is a mistake in the poll, and there's no tally, if:
+- it's malformed, it's the second on its post, or the post isn't in the thread
+- the name isn't an account of the member who wrote the post. Their listed name or an `@` account
+  will do (`mags1952`, without the `@`), but a plain nickname won't.
+- it's a `count:` on a post after the deadline
+- its words wouldn't be a clear vote or withdrawal at that point in the thread
+
+Look at the unclear votes again after a ruling. A later "unvote zoo" or "same as" is judged by the
+ruled votes, so it may now need a ruling too.
+
 ## Limits
 - Chat outside the bold is never read, so `not [b]Zoo[/b]` votes.
 - A bare abbreviation votes, even if it was only emphasis.
@@ -70,20 +104,32 @@ The proofs cover every run that ends without a panic.
   choice at that moment, and nobody else's post changes it afterward.
 - The lists have exactly the unclear posts, the late posts that asked for something, and the members
   whose latest such post was a withdrawal.
-- Beside an unclear post, the right one of these is chosen: the earlier vote stands, no vote is
+- Beside an unclear or ignored post, the right one of these is chosen: the earlier vote stands, no vote is
   counted, or the member has since voted or withdrawn.
+
+Once the **rulings** have been accepted, this is proved of them:
+- Each ruling is on a post in the thread, and names an account of the member who wrote it.
+- The list of rulings has every ruled post and no other, in post order, with its note and what it
+  really came to: a vote for that choice, a withdrawal or nothing. A counted post is always clear
+  and in time, and an ignored one asks for nothing. Whether the member has since voted or withdrawn
+  is found rightly.
+- Any other post asks for just what it would with no rulings, and the rules above still hold, so a
+  late post never counts. If a member's last post is in time, isn't ruled on, and just names a
+  choice or says "unvote", that's how they end, whatever the rulings are.
 
 These stop at the numbers and lists. Turning them into the tally's text is only tested.
 
 **Quotations, strikeouts and code** are proved once a post has been split into tags and text.
 Adding, removing or changing the words inside them leaves the whole count as it was, and the tally
-is written from just the poll and the count. That holds however the tags nest, overlap or fail to
-close. It doesn't cover changing a tag there, since a stray one can make the post unclear.
+is written from just the poll and its counts with and without rulings. That holds however the tags
+nest, overlap or fail to close. It doesn't cover whether a ruling is refused, or changing a tag
+there, since a stray one can make the post unclear.
 Wherever the author's own tags make text bold and don't strike it out, but a quoted strikeout covers
 it, the post's tags are proved to be found broken. That the tally then lists the post is tested.
 
 **The tally's text** is proved to be one `[quote]` with no tags inside but `[b]` and `[u]`, whatever
-the title, the names and the posts hold. That it then casts no vote when it's posted is tested.
+the title, the names, the notes and the posts hold. That it then casts no vote when it's posted is
+tested.
 
 **The two files**, once they're accepted, are proved to give choices with different names, and posts
 whose numbers rise. That a file with a repeat is refused, and not just read without it, is tested.
@@ -96,8 +142,11 @@ Only tested:
   "same as" means, including that a later namesake doesn't affect an earlier one
 - what a phrase or an abbreviation means, such as that a refusal, a question or a word that fits two
   choices isn't a vote
+- that a sound ruling is accepted, that it's read as its words say, the reason for refusing one, its
+  excerpts, the "ruled" marks, and the verdict "without these rulings", which comes from counting
+  the same thread again with none
 - the verdict, the reason that's given for an unclear post, the list of other bold text, the order
   of supporters, withdrawals and level choices, and the tally's wording
 
-The whole text of the tally is compared with a simple model's on generated threads
-(src/model.tests), and a script counts 100,000 posts.
+The whole text of the tally is compared with a simple model's on generated threads and rulings
+(src/model.tests), and a script counts 100,000 posts, with no rulings and with one on each.

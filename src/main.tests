@@ -22,6 +22,22 @@ test "the example, from a file or from standard input" with scenarios {
   })
 }
 
+test "the rulings in README.md, on the example" with scenarios {
+  with_example(() => {
+    rulings =
+      "count: #7 Priya = Tatton; she told me on Sunday\nignore: #8 Colin; he was only joking"
+    write_file("poll", concat([example_poll, rulings]))
+    printed = run_command("poll thread").stdout
+    expect printed.contains("[b]Tatton Park: 1 vote[/b] - Priya (#7, ruled)\n")
+    expect printed.contains("""
+      [u]Organiser's rulings[/u]
+      Priya (#7) "the park": counted for Tatton Park (she told me on Sunday).
+      Colin (#8) "Ches. Zoo": ignored (he was only joking). No vote is counted.
+      Without these rulings: "In the lead: Lyme Park, with 3 of 6 votes."
+      """)
+  })
+}
+
 test "a mistake in a file is reported with its place, and no tally is printed" with scenarios {
   with_example(() => {
     expect run_command("thread poll") == CommandResult {
