@@ -23,7 +23,11 @@ pub data Poll {
   rulings: Map<Int, Ruling>,  // by the number of the post
 }
 
-pub fn Poll.without_rulings(self) -> Poll { Poll { ..self, rulings: Map() } }
+pub fn Poll.without_rulings(self) -> Poll {
+  claim result.rulings.is_empty() and identical(Poll { ..result, rulings: @rulings }, self)
+
+  Poll { ..self, rulings: Map() }
+}
 
 pub spec fn are_distinct(listed: [Named]) -> Bool {
   every later in 0..listed.size {
