@@ -1,7 +1,7 @@
 # Notes
 
 ## Open questions
-- Is a later post "clear" in rule 11 if it's only clear without the rulings? Say Ann's "Zoo" is counted for Lyme, and she later writes "Unvote zoo" or "Unvote zoo, vote Tatton". A ruled post is read as if she had written the ruling's words, so she has no zoo vote to withdraw: the later post is listed as unclear, and Lyme stands. The same goes for "same as" someone whose only vote was ignored. For now a post is judged in the thread as ruled, and the organiser can rule on the later post too.
+- What should a "+1" do when the quotation doesn't show the quoted member's live vote? Say Ann votes Zoo and changes to Lyme, and Tom then quotes her "Zoo" with a "+1". The ticket gives Tom "the choice that he quoted", but then quoted words would vote, against rule 2, and "same as Ann Lee" wouldn't be her choice at that moment, against rule 4. Those rules win, so the quoted words aren't read, and **Tom gets Lyme**, which he may not want. Likewise a "+1" under her chat, or under a misquotation, copies her live vote. Listing such a post as unclear would be kinder to Tom, but quoted words would then decide whether a vote counts, so the owner would have to relax rule 2 that far.
 
 ## Rules that must always hold
 1. Nobody has more than one live vote, and the tally counts each live vote once.
@@ -14,8 +14,9 @@
 8. However many of my listed accounts I post from, I have at most one live vote.
 9. A strikeout that began in something I quoted never hides my own bold vote without the tally listing my post.
 10. Every ruling is shown in the tally, so the organiser never changes my vote unseen.
-11. No ruling on an earlier post beats my later clear vote or withdrawal, and none makes a late post count.
+11. No ruling on an earlier post beats my later clear vote or withdrawal, and none makes a late post count. Whether it's clear is judged in the thread as ruled.
 12. The verdict "without these rulings" is just what the same thread gives with none.
+13. If my "+1" under a quotation is in time but can't be counted, the tally lists my post.
 
 ## Other rules
 - The thread is a text file with a heading for each post and the post's text indented below it. The indent stops a member from forging a heading.
@@ -35,12 +36,16 @@
 - A member who repeats their vote is listed with the later post.
 - A withdrawal that names a choice is unclear unless that's the member's live vote. One that names none is listed even if they had no vote. "Withdraw vote: Zoo" and "Unvote, my vote: Zoo" name the choice that's given up, while "Unvote, vote: Zoo" and "Withdraw and vote Zoo" vote for it. A phrase that gives up a choice and votes for it too is unclear.
 - "Same as" can name anyone else who is listed or has already posted. A whole word of a name beats the start of one, so "Ann" is Ann Lee before Anne Roy. It's unclear if that member has no live vote, or if the name fits only the author best, as when the account "Dave" writes "same as Dave".
+- Under a quotation, "+1", "same", "same here" or "me too", as a whole bold phrase, is "same as" the name in the tag of the nearest quotation above it. With none above it, or as a ruling's words, it isn't. A phrase that fits a choice names that choice instead, and one that fits several is ambiguous.
+- Of nested quotations, a "+1" goes with the outermost. If the nearest quotation begins in a strikeout, or has lost its opening tag, it names nobody, and the "+1" is unclear. Bold that runs across a quotation stands where its first word does.
+- Only `[quote=Ann Lee]` and `[quote="Ann Lee"]` name a member. A name can't hold `"`, and it needs the double quotation marks if it holds `;` or a square bracket. So `[quote=Ann;12]` names nobody, and nor does `[quote='Ann']`.
 - `[strong]` is bold, `[strike]` and `[del]` strike out, and `[noparse]` is code. Code ends only at a closing tag of its own name, and other tags in it do nothing. Tags such as `[i]`, `[color]` and `[spoiler]` are ignored.
 - Only `[quote]` and the tags above quote or strike out. Bold in quotation marks, after a leading ">", between `~~` or in another tag, such as `[strikethrough]` or `[blockquote]`, votes.
 - Stretches of bold with only spaces between them are read as one, so `[b]Unvote[/b] [b]Zoo[/b]` gives up the zoo. A line break or anything else between them keeps them apart.
 - A tag never reaches into the next post. A post is unclear if it leaves bold open, has a `[/b]` before any `[b]`, has bold after a quotation, strikeout or code that never closes, or has bold before the end of one that never opened.
 - A strikeout that began in a quotation runs on to its `[/s]`. While it's open, bold outside every quotation and all code makes the post unclear, even if that bold has no words there. A `[/s]` closes the latest strikeout, but the post is also unclear if its bold is struck out and wouldn't be by the author's tags alone.
 - A ruling replaces all that its post holds, even a clear vote or broken tags. The post keeps its author, place and time, so a later "same as" copies the ruled choice. The words of a `count:` are read as one bold phrase of that author's, and tags in them are only text.
+- If a ruling makes a later post unclear, the tally lists that post, and the organiser can rule on it too. So if Ann's "Zoo" is counted for Lyme, her later "Unvote zoo" is unclear, and Lyme stands.
 - In a ruling, the note begins at the first `;`, and the name of a `count:` ends at the first `=`. An account is written without the `@` that lists it. To rule on an account that has `;` or `=` in its name, list it as a member's `@` account, and use the member's name.
 - Only one mistake is reported. Rulings that are malformed or repeated come first, then those on a missing post, and then the rest in post order.
 - A supporter or withdrawal is marked "ruled" only if that very post was ruled on. A ruled post is never among the unclear votes, the late posts or the other bold text.
