@@ -87,11 +87,11 @@ spec fn is_own_bold(before: [Token]) -> Bool {
 
 spec fn is_lost(before: [Token]) -> Bool { is_own_bold(before) and is_covered(before) }
 
-// Every tag, and the text that isn't quoted, struck out or code.
+// Every tag, and the text and the quotations' names that aren't quoted, struck out or code.
 pub spec fn uncovered(tokens: [Token]) -> [Token] {
   last = tokens.last() else return []
   before = tokens[..tokens.size - 1]
-  if last is :text(_) and is_covered(before) {
+  if last is :text(_) | :name(_) and is_covered(before) {
     uncovered(before)
   } else {
     uncovered(before) + [last]
@@ -111,7 +111,7 @@ fn own_tokens(tokens: [Token]) -> List<Token> {
     invariant depths.strike == depth(tokens[..position], :strike)
     invariant depths.code == depth(tokens[..position], :code)
 
-    if not (token is :text(_) and depths.is_hidden()) { own.push(token) }
+    if not (token is :text(_) | :name(_) and depths.is_hidden()) { own.push(token) }
     depths.pass(token)
   }
 
@@ -127,7 +127,7 @@ fn phrases_in(own: [Token]) -> List<Text> {
   var phrases = List<Text>(), phrase = "", depths = Depths {}
   for token in own {
     match token {
-      :open(:bold) | :close(:bold) => {}
+      :open(:bold) | :close(:bold) | :name(_) => {}
       :text(text) if depths.bold > 0 or is_gap(text) => phrase.add(text)
       // A space stands for whatever was left out, so that the words around it don't join.
       :open(_) | :close(_) if depths.bold > 0 => if not phrase.ends_with(" ") { phrase.add(" ") }
@@ -157,6 +157,7 @@ fn is_broken(tokens: [Token]) -> Bool {
       // Bold that's already open carries on into a strikeout, and out of one.
       :open(_) => if depths.bold > 0 { is_hiding_bold = true }
       :text(_) => if depths.bold > 0 { has_own_bold = true }
+      :name(_) => {}
     }
 
     depths.pass(token)

@@ -1,9 +1,15 @@
 // Splits a post into text and the bracket tags that matter to a vote.
 
 pub type Tag = bold | quote | strike | code
-pub type Token = text(Str) | open(Tag) | close(Tag)
+
+pub type Token =
+  | text(Str)
+  | name(Str)  // whom a quotation is from, just before it opens
+  | open(Tag)
+  | close(Tag)
 
 const brackets = ascii_set("[]")
+const bare_name_ends = ascii_set("[];\"")
 const name_bytes = ascii_set_where(c => c.is_letter())
 
 // These tags only change how text looks, so a vote reads the same without them.
@@ -50,6 +56,10 @@ pub fn tokenize(post: Str) -> List<Token> {
     if code.shows(tag) { continue }
     code.pass(tag)
     if text_start < start { tokens.push(:text(post[text_start..start])) }
+    if tag.token is some(:open(:quote)) and quoted_name(post[at + tag.name.size..]) is some(name) {
+      tokens.push(:name(name))
+    }
+
     if tag.token is some(token) { tokens.push(token) }
     at += tag.size
     text_start = at
@@ -83,4 +93,18 @@ fn read_tag(rest: Str) -> Written? {
   if decorations.has(name) { return Written { size, name, token: none } }
   tag = try tag_named(name)
   Written { size, name, token: if is_closing { :close(tag) } else { :open(tag) } }
+}
+
+// Reads what follows "[quote", if the tag is like [quote=Ann Lee] or [quote="Ann Lee"].
+fn quoted_name(attributes: Str) -> Str? {
+  value = (try attributes.strip_prefix("=")).trim_start()
+  if value.strip_prefix("\"") is some(inside) {
+    (name, after) = inside.cut('"')
+    return if (try after).trim_start().starts_with("]") { name } else { none }
+  }
+
+  end = try value.find_in(bare_name_ends)
+  name = value[..end].trim_end()
+  is_in_single_quotes = name.starts_with("'") and name.ends_with("'")
+  if value[end] != ']' or name.is_empty() or is_in_single_quotes { none } else { name }
 }

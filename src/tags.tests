@@ -20,7 +20,8 @@ test "every name for a tag opens and closes it, in either case" {
     ("noparse", Tag.code),
   )
   expect tokenize("[{name}][/{name.upper_ascii()}]") == [:open(tag), :close(tag)]
-  expect tokenize("[{name}=1][/{name} ]") == [:open(tag), :close(tag)]
+  named: List<Token> = if tag is :quote { [:name("1")] } else { [] }
+  expect tokenize("[{name}=1][/{name} ]") == named + [:open(tag), :close(tag)]
 }
 
 test "every decoration is dropped" {
@@ -30,12 +31,30 @@ test "every decoration is dropped" {
   }
 }
 
-test "a quotation opens however its author is given" {
+test "a quotation's tag gives a name, bare or in double quotation marks" {
+  (opening, name) = each(
+    ("[quote=Ann Lee]", "Ann Lee"),
+    (`[QUOTE="Ann Lee"]`, "Ann Lee"),
+    ("[quote= Seán O'Neill ]", "Seán O'Neill"),
+    (`[quote= "Ann; Lee" ]`, "Ann; Lee"),
+    (`[quote="Ann [admin]"]`, "Ann [admin]"),
+  )
+  tokens = tokenize("{opening}[b]")
+  expect tokens.first_items(2) == [:name(name), :open(:quote)] and tokens.last() == :open(:bold)
+  expect tokenize("[/quote=Ann]") == [:close(:quote)]
+}
+
+test "a quotation in any other form opens with no name" {
   opening = each(
     "[quote]",
+    "[quote=]",
     "[QUOTE=Ann;12]",
     "[quote author=Ann post=3]",
-    `[quote="Ann [admin]"]`,
+    "[quote='Ann']",
+    `[quote="Ann" post_id=3]`,
+    `[quote="Ann]`,
+    `[quote=Ann"]`,
+    "[quote=Ann [admin]]",
     "[quote=Ann ",
     "[quote:1x9f=Ann]",
     "[quote\tname=Ann]",

@@ -7,10 +7,10 @@ pub proof fn covered_words_are_ignored(a: Str, b: Str) {
   claim if find(a) returns first and find(b) returns second { first == second }
 }
 
-// So those words can be added, removed or changed.
+// So those words can be added, removed or changed, and so can the name of a quotation among them.
 pub proof fn covered_words_drop_out(before: [Token], words: [Token], after: [Token]) {
   require is_covered(before)
-  require every token in words { token is :text(_) }
+  require every token in words { token is :text(_) | :name(_) }
 
   claim uncovered(before + words + after) == uncovered(before + after)
   decreases words.size + after.size
@@ -26,7 +26,7 @@ pub proof fn covered_words_drop_out(before: [Token], words: [Token], after: [Tok
 }
 
 proof fn text_keeps_cover(before: [Token], words: [Token], after: [Token]) {
-  require every token in words { token is :text(_) }
+  require every token in words { token is :text(_) | :name(_) }
 
   claim is_covered(before + words + after) == is_covered(before + after)
 
@@ -36,7 +36,7 @@ proof fn text_keeps_cover(before: [Token], words: [Token], after: [Token]) {
 }
 
 proof fn text_keeps_depth(before: [Token], words: [Token], after: [Token], tag: Tag) {
-  require every token in words { token is :text(_) }
+  require every token in words { token is :text(_) | :name(_) }
 
   claim depth(before + words + after, tag) == depth(before + after, tag)
   decreases words.size + after.size
