@@ -4,11 +4,17 @@ part proofs/bold
 import unicode
 import ./tags { Tag, Token, tokenize }
 
+// The bold phrases from one quotation to the next. `under` is the name in the tag of the one above
+// them, which is empty if it gives none, and is none at the top of the post.
+pub data Passage { under: Text?, phrases: List<Text> = [] }
+
 pub data Bold {
-  phrases: List<Text>,
+  passages: List<Passage>,
   // The tags don't pair up, in a way that leaves doubt about which bold text is the author's own.
   is_broken: Bool,
 }
+
+pub fn Bold.phrases(self) -> List<Text> { @passages.flat_map(passage => passage.phrases) }
 
 // How many tags of each kind are open. Each kind is counted apart, so that tags which overlap, as
 // in [b][s]…[/b][/s], still close.
@@ -119,26 +125,55 @@ fn own_tokens(tokens: [Token]) -> List<Token> {
 }
 
 fn read_bold(own: [Token]) -> Bold {
-  Bold { phrases: phrases_in(own), is_broken: is_broken(own) or has_bold_in_quoted_strikeout(own) }
+  Bold {
+    passages: passages_in(own),
+    is_broken: is_broken(own) or has_bold_in_quoted_strikeout(own),
+  }
 }
 
 // A phrase is what a reader sees as one stretch of bold, so [b]not[/b] [b]Zoo[/b] is just one.
-fn phrases_in(own: [Token]) -> List<Text> {
-  var phrases = List<Text>(), phrase = "", depths = Depths {}
+fn passages_in(own: [Token]) -> List<Passage> {
+  var passages: List<Passage> = [Passage { under: none }]
+  var phrase = Phrase {}, name = "", depths = Depths {}
   for token in own {
     match token {
-      :open(:bold) | :close(:bold) | :name(_) => {}
-      :text(text) if depths.bold > 0 or is_gap(text) => phrase.add(text)
+      :open(:bold) | :close(:bold) => {}
+      :name(given) => name = given
+      :text(text) if depths.bold > 0 or is_gap(text) => phrase.add(text, passages.size - 1)
       // A space stands for whatever was left out, so that the words around it don't join.
-      :open(_) | :close(_) if depths.bold > 0 => if not phrase.ends_with(" ") { phrase.add(" ") }
-      else => phrases.push(replace(edit phrase, ""))
+      :open(_) | :close(_) if depths.bold > 0 => if not phrase.text.ends_with(" ") {
+        phrase.text.add(" ")
+      }
+      else => phrase.end(edit passages)
+    }
+
+    // A closing tag here ends a quotation whose opening tag was lost, and its name with it.
+    if token is :open(:quote) | :close(:quote) and not depths.is_quoted() {
+      passages.push(Passage { under: replace(edit name, "") })
     }
 
     depths.pass(token)
   }
 
-  phrases.push(phrase)
-  phrases.map(each => copy unicode.trim(each)).filter(each => not each.is_empty())
+  phrase.end(edit passages)
+  passages
+}
+
+// Bold can run across a quotation, so a phrase belongs to the passage that has its first word.
+data Phrase { text: Text = "", passage: Int? = none }
+
+fn Phrase.add(edit self, text: Str, passage: Int) {
+  if @passage is none and text.chars.any(c => unicode.is_letter(c) or unicode.is_digit(c)) {
+    @passage = passage
+  }
+
+  @text.add(text)
+}
+
+fn Phrase.end(edit self, edit passages: [Passage]) {
+  text = unicode.trim(@text)
+  if not text.is_empty() { passages[@passage else passages.size - 1].phrases.push(text) }
+  self = Phrase {}
 }
 
 fn is_gap(text: Str) -> Bool { unicode.trim(text).is_empty() and not text.has('\n') }

@@ -1,7 +1,7 @@
 // The post's bold phrases, or "broken".
 fn found(post: Str) -> Text {
   bold = find(post)
-  if bold.is_broken { "broken" } else { bold.phrases.join("|") }
+  if bold.is_broken { "broken" } else { bold.phrases().join("|") }
 }
 
 test "bold is found amid chat" {
@@ -119,7 +119,7 @@ test "a well-formed post gives all of its own bold words, and no others" (
   post = written(parts)
   bold = find(if is_bold { "[b]{post}[/b]" } else { post })
   expect not bold.is_broken
-  expect bold.phrases.join(" ").words().list().join(" ") == bold_words(parts, is_bold).join(" ")
+  expect bold.phrases().join(" ").words().list().join(" ") == bold_words(parts, is_bold).join(" ")
 }
 
 table Bit | text: Str {
@@ -145,7 +145,7 @@ test "bold that looks unbroken is one phrase, however its tags divide it" (
 ) {
   divided = bits.map(((bit, seam)) => "{bit.text}{seam.written}").join("")
   whole = bits.map(((bit, seam)) => "{bit.text}{seam.plain}").join("")
-  expect find("[b]{divided}[/b]").phrases.size <= 1
+  expect find("[b]{divided}[/b]").phrases().size <= 1
   expect find("[b]{divided}[/b]") == find("[b]{whole}[/b]")
 }
 
@@ -180,6 +180,39 @@ test "whatever is struck out in the quotations, a reply keeps its own bold or is
 ) {
   bold = find(reply_text(parts))
   for part in parts {
-    if part is :vote(number) { expect bold.is_broken or bold.phrases.has("w{number}") }
+    if part is :vote(number) { expect bold.is_broken or bold.phrases().has("w{number}") }
   }
+}
+
+// Each bold phrase, after the name of the quotation that it's under.
+fn placed(post: Str) -> Text {
+  find(post).passages
+    .flat_map(passage => passage.phrases.map(phrase => "{passage.under else "top"}: {phrase}"))
+    .join("|")
+}
+
+const from_ann = "[quote=Ann][b]Zoo[/b][/quote]"
+const from_bob = "[quote=Bob][b]Lyme[/b][/quote]"
+
+test "bold is under the nearest quotation above it" {
+  expect placed("[b]a[/b] {from_ann} Well, [b]b[/b], [b]c[/b] {from_bob} [b]d[/b] {from_ann}")
+    == "top: a|Ann: b|Ann: c|Bob: d"
+  expect placed("{from_ann} Too dear. {from_bob} [b]a[/b]") == "Bob: a"
+}
+
+test "a quotation inside another, or in code, has no bold under it" {
+  expect placed("[quote=Ann]{from_bob} No.[/quote] [b]a[/b]") == "Ann: a"
+  expect placed("[quote]{from_bob}[/quote] [b]a[/b]") == ": a"
+  expect placed("{from_ann} [code]{from_bob}[/code] [b]a[/b]") == "Ann: a"
+}
+
+test "a quotation that's nameless, struck out or never opened doesn't pass on the name before it" {
+  nearest = each("[quote]Lyme[/quote]", "[s]{from_bob}[/s]", "Lyme[/quote]")
+  expect placed("{from_ann} {nearest} [b]a[/b]") == ": a"
+}
+
+test "bold that runs across a quotation is where its first word is" {
+  expect placed("[b]+1 {from_ann}[/b]") == "top: +1"
+  expect placed("[b]{from_ann} +1 {from_bob}![/b]") == "Ann: +1 !"
+  expect placed("{from_ann} [b]* {from_bob} +1[/b]") == "Bob: *  +1"
 }

@@ -192,7 +192,7 @@ fn read_post(found: bold.Bold, context: Context) -> Reading {
   if found.is_broken { return Reading { requests: [:unclear(:broken_tags)] } }
 
   var reading = Reading {}
-  for phrase in found.phrases {
+  for phrase in found.phrases() {
     requests = phrases.requests(phrase, context)
     if requests.is_empty() { reading.emphasis.push(phrase) } else { reading.phrases.push(phrase) }
     reading.requests.append(requests)
@@ -266,7 +266,7 @@ fn Count.add_ruled(edit self, post: Heading, written: bold.Bold, ruling: Ruling,
     Effect.ignored
   }
 
-  shown: List<Text> = if written.is_broken { [] } else { written.phrases }
+  shown: List<Text> = if written.is_broken { [] } else { written.phrases() }
   @ruled.push(Ruled { post, phrases: shown, effect, note: ruling.note })
 }
 

@@ -154,7 +154,8 @@ test "a posted tally has no bold of its own, whatever members write or call them
 ) {
   texts = posts.map(((author, text)) => (joined(author), joined(text)))
   posted = tally_of(texts.map(((author, text)) => (author[..], text[..])))
-  expect bold.find(posted) == bold.Bold { phrases: [], is_broken: false }
+  found = bold.find(posted)
+  expect found.phrases().is_empty() and not found.is_broken
 }
 
 type Words = Text where not it.has('[') and not it.has(']')
