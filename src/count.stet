@@ -5,7 +5,7 @@ import ./ballots { Ballots, Choice, Doubt, Heading, Member, Outcome, Request, Vo
 import ./bold
 import ./history { Turn, fate_of, posts_with, vote_of, votes_after, withdrawn_in }
 import ./names { Names }
-import ./phrases { Context }
+import ./phrases { Context, Quotation }
 import ./poll { Named, Poll, account_key, are_distinct }
 import ./rulings { Ruling }
 import ./tags
@@ -192,13 +192,21 @@ fn read_post(found: bold.Bold, context: Context) -> Reading {
   if found.is_broken { return Reading { requests: [:unclear(:broken_tags)] } }
 
   var reading = Reading {}
-  for phrase in found.phrases() {
-    requests = phrases.requests(phrase, context)
-    if requests.is_empty() { reading.emphasis.push(phrase) } else { reading.phrases.push(phrase) }
-    reading.requests.append(requests)
+  for passage in found.passages {
+    if passage.under is some(name) {
+      var quotation = Quotation.new(name)
+      for phrase in passage.phrases { reading.add(phrase, quotation.requests(phrase, context)) }
+    } else {
+      for phrase in passage.phrases { reading.add(phrase, phrases.requests(phrase, context)) }
+    }
   }
 
   reading
+}
+
+fn Reading.add(edit self, phrase: Text, take requests: List<Request>) {
+  if requests.is_empty() { @emphasis.push(phrase) } else { @phrases.push(phrase) }
+  @requests.append(requests)
 }
 
 fn Count.add(edit self, post: Heading, reading: Reading) -> Outcome {

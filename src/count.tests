@@ -211,7 +211,6 @@ test "a member's later vote or withdrawal beats a ruling" {
   expect counted([("Ann", "[b]Zoo[/b]"), ("Ann", "[b]unvote[/b]")], ruled).summary() == ""
 }
 
-// This is the open question in NOTES.md.
 test "a later withdrawal of a vote that was ruled away is listed as unclear" {
   posts = [("Ann", "[b]Zoo[/b]"), ("Ann", "[b]unvote zoo[/b]")]
   result = counted(posts, "{poll_text}\ncount: #1 Ann = Lyme")

@@ -19,7 +19,33 @@ pub fn requests(phrase: Str, context: Context) -> List<Request> {
   }
 
   all = words.split(phrase)
-  clauses = clauses_in(all, context)
+  read_phrase(phrase, all, clauses_in(all, context), context)
+}
+
+// A quotation, as the phrases under it see it. Only the name in its tag is read, and never its
+// words. `copying` is kept, so that a long name isn't read again for each "+1".
+pub type Quotation { name: Str, copying: List<Request>? = none }
+
+pub fn Quotation.new(name: Str) -> Quotation { Quotation { name } }
+
+// Like `requests`, but here "+1" is "same as" the member who is quoted.
+pub fn Quotation.requests(edit self, phrase: Str, context: Context) -> List<Request> {
+  all = words.split(phrase)
+  found = read_phrase(phrase, all, clauses_in(all, context), context)
+  names_a_choice = found is [:choose(_) | :unclear(:ambiguous(_))]
+  if names_a_choice or not is_agreeing(all) { return found }
+  if is_doubting(phrase, "") { return [:unclear(:not_understood)] }
+  if @copying is some(known) { return known }
+
+  name = words.split(@name)
+  copying = read_phrase(@name, name, [Clause { act: :same_as, words: name }], context)
+  @copying = copying
+  copying
+}
+
+fn is_agreeing(all: [Text]) -> Bool { all is ["+1"] | ["same"] | ["same", "here"] | ["me", "too"] }
+
+fn read_phrase(phrase: Str, all: [Text], clauses: [Clause], context: Context) -> List<Request> {
   found = read_clauses(clauses, context)
   if found.is_empty() { return [] }
 

@@ -343,3 +343,46 @@ test asked {
   "Zoo, same as Anne"          => [:choose("Zoo"), :same_as("Anne Roy")]
   "not the same as Anne"       => [:unclear(:not_understood), :same_as("Anne Roy")]
 }
+
+// What the phrase asks for, when Dave Smith writes it under a quotation from this name.
+fn asked_under(name: Str, phrase: Str, outings: [Str] = ["Zoo", "Lyme Park"]) -> List<Request> {
+  choices = named(outings)
+  members = named(["Ann Lee", "Anne Roy", "Dave Jones", "Dave Smith", "Will I"])
+  author: Member = "Dave Smith"
+  var quotation = Quotation.new(name)
+  quotation.requests(phrase, Context { choices, members, author })
+}
+
+const agreeing: List<Text> = ["+1", "same", "same here", "me too"]
+
+test "under a quotation, agreeing copies its member, unless it's in doubt" {
+  for phrase in agreeing {
+    for written in [phrase, phrase.upper_ascii(), "({phrase}!) 👍", phrase.replace(" ", ", ")] {
+      expect asked_under("Ann Lee", written) == [:same_as("Ann Lee")]
+      expect asked_under("Ann Lee", "{written}{each("?", " 👎")}") == [:unclear(:not_understood)]
+    }
+  }
+}
+
+test "the quotation's name is read as it is after \"same as\"" {
+  name = each("ann", "@Lee", "AR", "Dave", "Dave Smith", "Zed", "Will I", "Ann?", "Zoo", "")
+  expect asked_under(name, "+1") == asked_under("Anne Roy", "same as {name}")
+}
+
+test "any other phrase reads the same under a quotation" {
+  phrase =
+    each("-1", "+ 1", "+10", "+1 to that", "+1 zoo", "not me too", "the same", "me", "unvote")
+  choices = named(["Zoo", "Lyme Park"])
+  members = named(["Ann Lee"])
+  author: Member = "Dave Smith"
+  expect asked_under("Ann Lee", phrase) == requests(phrase, Context { choices, members, author })
+}
+
+test "a phrase that names a choice still names it under a quotation" {
+  outings = ["Same Old Pub", "Me Too"]
+  expect asked_under("Ann Lee", "same", outings) == [:choose("Same Old Pub")]
+  expect asked_under("Ann Lee", "me too", outings) == [:choose("Me Too")]
+  expect asked_under("Ann Lee", "same here", outings) == [:same_as("Ann Lee")]
+  expect asked_under("Ann Lee", "same", ["Same Old Pub", "Same Again"])
+    == [:unclear(:ambiguous(["Same Old Pub", "Same Again"]))]
+}
