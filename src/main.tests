@@ -771,3 +771,10 @@ test "a \"+1\" copies the live vote, whatever the quotation says" with scenarios
     `Tom (#5) "+1": Ann had no vote to copy. The vote for Lyme Park in #3 stands.`,
   ]
 }
+
+// Most drawn posts are unclear for some other reason. These are only votes and replies, in time.
+test "replies are counted as in the model" (drawn: List<model.Post>) with scenarios {
+  posts = drawn.map(post => post.simplified())
+  expect run_with(model.poll_text, model.thread_text(posts))
+    == CommandResult { stdout: model.tally_text(posts) }
+}

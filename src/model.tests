@@ -37,16 +37,39 @@ table Refusal | written: Str {
   question    | "Will it be the zoo"
 }
 
-type Request = vote(Outing) | same_as(Name) | withdraw(Outing?) | ambiguous | refusal(Refusal)
+type Request =
+  | vote(Outing)
+  | same_as(Name)
+  | same_as_nobody
+  | withdraw(Outing?)
+  | ambiguous
+  | refusal(Refusal)
+
 type Requests = List<Request> where it.size <= 3
+
+table Agreement | written: Str {
+  plus_one      | "+1"
+  same          | "SAME"
+  same_here     | "Same here."
+  me_too        | "Me too!"
+  question      | "+1?"
+}
+
+type Form = bare | in_quotes | nameless | with_post_number | struck_out
+
+// A quotation of the post's decoy, and an agreement under it.
+data Reply { to: Name, form: Form, agreement: Agreement }
+
 type Cover = quote | strike | nested
 type Aside = nothing | chat | emphasis | stray_tag | split_strikeout
 type Lateness = Int where -3 <= it <= 1
 
-// `decoy` is another request in the same post, which is quoted or struck out.
+// `decoy` is another request in the same post, which is quoted or struck out. A reply follows the
+// requests.
 pub data Post {
   author: Name,
   requests: Requests,
+  reply: Reply?,
   decoy: Request,
   cover: Cover,
   aside: Aside,
@@ -57,11 +80,49 @@ fn Request.written(self) -> Text {
   match self {
     :vote(outing) => "Vote: {outing.short_name}"
     :same_as(other) => "same as {other.written()}"
+    :same_as_nobody => "same as above"
     :withdraw(none) => "unvote"
     :withdraw(some(outing)) => "unvote {outing.short_name}"
     :ambiguous => "the park"
     :refusal(refusal) => refusal.written
   }
+}
+
+fn Reply.written(self, quoted: Str) -> Text {
+  name = @to.written()
+  quotation = match @form {
+    :bare => "[quote={name}]{quoted}[/quote]"
+    :in_quotes => "[QUOTE=\"{name}\"]{quoted}[/QUOTE]"
+    :nameless => "[quote]{quoted}[/quote]"
+    :with_post_number => "[quote={name};2]{quoted}[/quote]"
+    :struck_out => "[s][quote={name}]{quoted}[/quote][/s]"
+  }
+
+  "{quotation}\n  Quite right. [b]{@agreement.written}[/b] "
+}
+
+// The request that it comes to.
+fn Reply.meaning(self) -> Request {
+  if @agreement is :question { return :refusal(:question) }
+  if @form is :bare | :in_quotes { :same_as(@to) } else { :same_as_nobody }
+}
+
+// Just the post's reply or, if it has none, its votes.
+pub fn Post.simplified(self) -> Post {
+  requests = @requests.filter(request => @reply is none and request is :vote(_))
+  Post { ..self, requests, aside: :nothing, minutes_late: 0 }
+}
+
+fn Post.asked(self) -> List<Request> {
+  var all: List<Request> = copy @requests
+  if @reply is some(reply) { all.push(reply.meaning()) }
+  all
+}
+
+fn Post.excerpts(self) -> List<Text> {
+  var all = @requests.map(request => request.written())
+  if @reply is some(reply) { all.push(reply.agreement.written) }
+  all.map(phrase => " \"{phrase}\"")
 }
 
 // The numbers have gaps, as they do when posts are deleted.
@@ -86,8 +147,11 @@ pub fn thread_text(posts: [Post]) -> Text {
     }
 
     own = post.requests.map(request => "{covered} [b]{request.written()}[/b] ").join("")
+    reply = post.reply?.written(covered) else ""
     time = "2027-03-12 20:{30 + post.minutes_late}"
-    text.add("#{number_of(index)} {post.author.written()}, {time}\n  {own}{covered} {aside}\n")
+    text.add(
+      "#{number_of(index)} {post.author.written()}, {time}\n  {own}{reply}{covered} {aside}\n"
+    )
   }
 
   text
@@ -160,7 +224,7 @@ fn Club.wanted(self, request: Request, author: Person) -> Outing? {
   match request {
     :vote(outing) => outing
     :same_as(_) => @outing_of(try @copied(request, author))
-    :withdraw(_) | :ambiguous | :refusal(_) => none
+    :same_as_nobody | :withdraw(_) | :ambiguous | :refusal(_) => none
   }
 }
 
@@ -169,10 +233,11 @@ fn Club.doubt(self, post: Post) -> Text? {
   if post.aside is :stray_tag | :split_strikeout { return "the post's tags don't pair up" }
 
   author = post.author.person
-  for at, request in post.requests {
+  for at, request in post.asked() {
     match request {
       :ambiguous => return "could mean Lyme Park or Tatton Park"
       :refusal(_) => return "doesn't plainly name one choice"
+      :same_as_nobody => return "doesn't name another member"
       :same_as(name) => match @meant(name, author) {
         [] => return "doesn't name another member"
         [other] => if @outing_of(other) is none { return "{@name(other)} had no vote to copy" }
@@ -183,7 +248,7 @@ fn Club.doubt(self, post: Post) -> Text? {
       :vote(_) | :withdraw(_) => {}
     }
 
-    earlier = post.requests[..at].filter_map(each => @wanted(each, author))
+    earlier = post.asked()[..at].filter_map(each => @wanted(each, author))
     if earlier.any(outing => @wanted(request, author) != outing) {
       return "asks for different things"
     }
@@ -194,7 +259,8 @@ fn Club.doubt(self, post: Post) -> Text? {
 
 fn Club.position_after(self, post: Post, number: Int) -> Position {
   author = post.author.person
-  vote = post.requests.first_where(request => @wanted(request, author) is not none)
+  asked = post.asked()
+  vote = asked.first_where(request => @wanted(request, author) is not none)
     else return Position { number }
   Position { number, outing: @wanted(vote, author), copied: @copied(vote, author) }
 }
@@ -271,7 +337,7 @@ fn section(title: Str, items: [Text], separator: Str) -> Text {
 fn Post.as_ruled(self, ruling: Ruling?) -> Post {
   given = ruling else return self
   requests: Requests = if given.request is some(request) { [request] } else { [] }
-  Post { ..self, requests, aside: :nothing }
+  Post { ..self, requests, reply: none, aside: :nothing }
 }
 
 // Why the ruling is a mistake, if it is.
@@ -290,7 +356,7 @@ fn Club.flaw(self, post: Post, ruling: Ruling) -> Text? {
 // This is called just after the post has taken effect.
 fn Club.ruling_entry(self, post: Post, ruling: Ruling, credit: Str) -> Entry {
   author = post.author.person
-  var excerpts = post.requests.map(request => " \"{request.written()}\"")
+  var excerpts = post.excerpts()
   if post.aside is :emphasis { excerpts.push(" \"Brilliant\"") }
   if post.aside is :stray_tag | :split_strikeout { excerpts.clear() }
 
@@ -332,15 +398,15 @@ fn follow(posts: [Post], rulings: Rulings) -> (Club, Text) {
     credit = "{club.name(author)} (#{number})"
     is_broken = post.aside is :stray_tag | :split_strikeout
     if post.minutes_late > 0 {
-      if is_broken or not post.requests.is_empty() { late.push(credit) }
+      if is_broken or not post.asked().is_empty() { late.push(credit) }
     } else {
       extent = "Counted up to post #{number}."
       if post.aside is :emphasis { emphasis.push("\"Brilliant\" (#{number})") }
       if club.doubt(post) is some(doubt) {
-        excerpts = post.requests.map(request => " \"{request.written()}\"").join(",")
+        excerpts = post.excerpts().join(",")
         start_of_line = if is_broken { "{credit}: {doubt}" } else { "{credit}{excerpts}: {doubt}" }
         unclear.push(Entry { author, then: club.positions[Int(author)], start_of_line })
-      } else if not post.requests.is_empty() {
+      } else if not post.asked().is_empty() {
         club.positions[Int(author)] = club.position_after(post, number)
         club.positions[Int(author)].is_ruled = ruling is not none
       }
