@@ -353,15 +353,11 @@ fn asked_under(name: Str, phrase: Str, outings: [Str] = ["Zoo", "Lyme Park"]) ->
   quotation.requests(phrase, Context { choices, members, author })
 }
 
-const agreeing: List<Text> = ["+1", "same", "same here", "me too"]
-
 test "under a quotation, agreeing copies its member, unless it's in doubt" {
-  for phrase in agreeing {
-    for written in [phrase, phrase.upper_ascii(), "({phrase}!) 👍", phrase.replace(" ", ", ")] {
-      expect asked_under("Ann Lee", written) == [:same_as("Ann Lee")]
-      expect asked_under("Ann Lee", "{written}{each("?", " 👎")}") == [:unclear(:not_understood)]
-    }
-  }
+  phrase = each("+1", "same", "same here", "me too")
+  written = each("{phrase}", phrase.upper_ascii(), "({phrase}!) 👍", phrase.replace(" ", ", "))
+  expect asked_under("Ann Lee", written) == [:same_as("Ann Lee")]
+  expect asked_under("Ann Lee", "{written}{each("?", " 👎")}") == [:unclear(:not_understood)]
 }
 
 test "the quotation's name is read as it is after \"same as\"" {
