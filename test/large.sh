@@ -73,3 +73,28 @@ awk 'BEGIN {
 "$PROGRAM" ruled thread > tally
 expect_line '[b]Lyme Park: 1 vote[/b] - Member 3 (#3, ruled)'
 expect_line '(b) the end).'
+
+# After member 1's vote, 1,000 members agree with it 100 times each.
+awk 'BEGIN {
+  printf "#1 Member 1, 2027-03-01 09:00\n  [b]lyme[/b]\n"
+  for (post = 2; post <= 100001; post++) {
+    printf "#%d Member %d, 2027-03-01 09:00\n", post, post % 1000 + 2
+    printf "  [quote=Member 1][b]lyme[/b][/quote] [b]+1[/b]\n"
+  }
+}' > thread
+"$PROGRAM" poll thread > tally
+expect_line '[b]Lyme Park: 1,001 votes[/b]'
+expect_line 'Member 3 (#100001, same as Member 1)'
+
+# A name of 200,000 words has as many "+1"s under it, and then posts have 200,000 quotations.
+awk 'function repeat(text,   i) { for (i = 0; i < 200000; i++) printf "%s", text }
+function heading(author) { printf "\n#%d %s, 2027-03-01 09:00\n  ", ++number, author }
+BEGIN {
+  heading("Ann"); printf "[b]lyme[/b]"
+  heading("Bob"); printf "[quote=Ann"; repeat(" please"); printf "][/quote]"; repeat("[b]+1[/b], ")
+  heading("Cat"); repeat("[quote=Ann][/quote][b]+1[/b]")
+  heading("Dan"); repeat("[quote=\"[/quote]"); printf "[b]+1[/b]"
+}' > thread
+"$PROGRAM" poll thread > tally
+expect_line '[b]Lyme Park: 3 votes[/b] - Ann (#1), Bob (#2, same as Ann), Cat (#3, same as Ann)'
+expect_line "Dan (#4) \"+1\": doesn't name another member."
