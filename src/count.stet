@@ -3,13 +3,14 @@ part proofs/count
 
 import ./ballots { Ballots, Choice, Doubt, Heading, Member, Outcome, Request, Vote }
 import ./bold
-import ./history { Turn, fate_of, posts_with, vote_of, votes_after, withdrawn_in }
+import ./history { Turn, asks_to_vote, fate_of, posts_with, vote_of, votes_after, withdrawn_in }
 import ./names { Names }
 import ./phrases { Context, Quotation }
 import ./poll { Named, Poll, account_key, are_distinct }
 import ./rulings { Ruling }
 import ./tags
 import ./thread { Post }
+import ./words
 
 pub data Unclear { post: Heading, phrases: List<Text>, doubt: Doubt }
 pub data Emphasis { post: Int, phrase: Text }
@@ -131,6 +132,15 @@ pub fn count(poll: Poll, posts: [Post]) -> Count {
     }
   }
 
+  // A "+1" under a quotation is never passed over, unless a ruling takes its place.
+  claim if succeeds {
+    every i, post in posts {
+      if has_agreement(bold.find(post.text)) and not poll.rulings.has(post.heading.number) {
+        asks_to_vote(result.turns[i].requests)
+      }
+    }
+  }
+
   // This comes first, since a ruling that misses its post can make a later one look wrong.
   check_posts_exist(poll.rulings, posts)
 
@@ -184,10 +194,20 @@ fn check_posts_exist(by_post: Map<Int, Ruling>, posts: [Post]) {
 // A post's bold phrases, divided by whether they ask for anything.
 data Reading { requests: List<Request> = [], phrases: List<Text> = [], emphasis: List<Text> = [] }
 
+// There's a "+1", or a phrase like it, under a quotation.
+spec fn has_agreement(found: bold.Bold) -> Bool {
+  any passage in found.passages {
+    passage.under is not none
+      and any phrase in passage.phrases { phrases.agrees(words.split(phrase)) }
+  }
+}
+
 fn read_post(found: bold.Bold, context: Context) -> Reading {
   claim every request in result.requests {
     if request is :choose(choice) { context.choices.has(choice) }
   }
+
+  claim if has_agreement(found) { asks_to_vote(result.requests) }
 
   if found.is_broken { return Reading { requests: [:unclear(:broken_tags)] } }
 

@@ -87,6 +87,19 @@ pub proof fn latest_post_counts(deadline: Moment, turns: [Turn], latest: Int, me
   vote_stands(deadline, turns, latest + 1, member)
 }
 
+pub spec fn asks_to_vote(requests: [Request]) -> Bool {
+  any request in requests { request is not :withdraw(_) }
+}
+
+// A post that asks to vote in time is counted as a vote, or is listed as unclear.
+pub proof fn vote_is_counted_or_listed(deadline: Moment, turns: [Turn], at: Int) {
+  require 0 <= at < turns.size and turns[at].post.posted <= deadline
+  require asks_to_vote(turns[at].requests)
+
+  claim fate_at(deadline, turns, at) is :voted
+    or posts_with(deadline, turns, :unclear).has(turns[at].post)
+}
+
 // The votes are what they'd be if the late posts had never been made, wherever those stand.
 pub proof fn late_posts_never_count(deadline: Moment, turns: [Turn]) {
   claim votes_after(deadline, turns)

@@ -25,11 +25,27 @@ pub fn requests(phrase: Str, context: Context) -> List<Request> {
 // A quotation, as the phrases under it see it. Only the name in its tag is read, and never its
 // words. `copying` is kept, so that a long name isn't read again for each "+1".
 pub type Quotation { name: Str, copying: List<Request>? = none }
+  claim @copying is none | some([:same_as(_) | :unclear(_)])
 
 pub fn Quotation.new(name: Str) -> Quotation { Quotation { name } }
 
+pub spec fn agrees(all: [Text]) -> Bool {
+  all == ["+1"] or all == ["same"] or all == ["same", "here"] or all == ["me", "too"]
+}
+
 // Like `requests`, but here "+1" is "same as" the member who is quoted.
 pub fn Quotation.requests(edit self, phrase: Str, context: Context) -> List<Request> {
+  claim every request in result {
+    if request is :choose(choice) { context.choices.has(choice) }
+  }
+
+  // Agreeing is never taken for emphasis or a withdrawal, and nothing else is read differently.
+  claim if agrees(words.split(phrase)) {
+    result is [:choose(_) | :same_as(_) | :unclear(_)]
+  } else {
+    result == requests(phrase, context)
+  }
+
   all = words.split(phrase)
   found = read_phrase(phrase, all, clauses_in(all, context), context)
   names_a_choice = found is [:choose(_) | :unclear(:ambiguous(_))]
