@@ -41,9 +41,17 @@ numbers have to rise. Write the times and the deadline as the forum's clock show
 | `Lyme Park`, `Pemberley`, `I vote for Lyme, please` | a vote, which replaces any earlier one |
 | `zoo`, `Ches. Zoo`, `CZ` | the same, if the words, beginnings or initials fit just one choice |
 | `same as Mags` | the choice that she has at that moment |
+| `+1`, `same`, `same here`, `me too`, under a quotation | "same as" the member who is quoted |
 | `unvote`, `I withdraw my vote`, `count me out` | no vote |
 | `Zoo?`, `not the zoo`, `zoo or Lyme` | unclear, so the earlier vote stands |
 | `Is it the zoo`, `Changing my zoo vote` | unclear too |
+
+A `+1` goes with the nearest quotation above it in the post, even if chat comes between. This is
+listed as `Tom (#2, same as Ann Lee)`:
+
+    #2 Tom, 2027-03-02 18:21
+      [quote=Ann Lee][b]Chester Zoo[/b][/quote]
+      [b]+1[/b]
 
 Nothing inside `[quote]`, `[s]` or `[code]` votes. Other bold text is listed at the end of the
 tally, so that a misspelled vote can be spotted. Add it as a nickname, and count again.
@@ -88,6 +96,11 @@ ruled votes, so it may now need a ruling too.
 - Only the listed tags quote or strike out, so `>` and `~~` don't. They're `[quote]`, `[s]`,
   `[strike]` and `[del]`, with `[code]` and `[noparse]` for code.
 - A question without a question mark may be read as a vote.
+- For a `+1`, the tag has to be like `[quote=Ann Lee]` or `[quote="Ann Lee"]`. With no name, or in
+  another form such as `[quote=Ann Lee;12]`, the post is unclear.
+- The quoted words are never read, so a `+1` copies the member's vote as it then stands. If Ann has
+  changed her mind since the post that Tom quotes, he gets her new choice, and he gets her vote even
+  if he only quoted her chat. A ruling can put either right.
 
 ## What's proved, and what's tested
 The proofs cover every run that ends without a panic.
@@ -117,13 +130,18 @@ Once the **rulings** have been accepted, this is proved of them:
   late post never counts. If a member's last post is in time, isn't ruled on, and just names a
   choice or says "unvote", that's how they end, whatever the rulings are.
 
+Once a **"+1"** has been found under a quotation, its post is proved to count as a vote or to be
+among the unclear posts, if it's in time and isn't ruled on. Any other phrase is proved to ask for
+the same there as anywhere else.
+
 These stop at the numbers and lists. Turning them into the tally's text is only tested.
 
 **Quotations, strikeouts and code** are proved once a post has been split into tags and text.
 Adding, removing or changing the words inside them leaves the whole count as it was, and the tally
 is written from just the poll and its counts with and without rulings. That holds however the tags
 nest, overlap or fail to close. It doesn't cover whether a ruling is refused, or changing a tag
-there, since a stray one can make the post unclear.
+there, since a stray one can make the post unclear. The name in a quotation's own tag isn't inside
+it, and does decide whom a "+1" copies.
 Wherever the author's own tags make text bold and don't strike it out, but a quoted strikeout covers
 it, the post's tags are proved to be found broken. That the tally then lists the post is tested.
 
@@ -138,6 +156,7 @@ Only tested:
 - the rest of reading the files, including the `@` and that no account is listed for two members
 - recognizing tags and those that are only shown as code, finding the bold text and noticing stray
   tags
+- which quotation a "+1" is under, whom its tag names, and that the "+1" copies that member
 - which spellings are the same account, that an unlisted account stays one member, and whom
   "same as" means, including that a later namesake doesn't affect an earlier one
 - what a phrase or an abbreviation means, such as that a refusal, a question or a word that fits two
@@ -149,4 +168,5 @@ Only tested:
   of supporters, withdrawals and level choices, and the tally's wording
 
 The whole text of the tally is compared with a simple model's on generated threads and rulings
-(src/model.tests), and a script counts 100,000 posts, with no rulings and with one on each.
+(src/model.tests), and a script counts 100,000 posts, with no rulings, with one on each, and with a
+"+1" in each.
