@@ -105,45 +105,43 @@ ruled votes, so it may now need a ruling too.
 ## What's proved, and what's tested
 The proofs cover every run that ends without a panic.
 
-**Counting** is proved for a whole thread, once each post has been read as votes, withdrawals and
-"same as":
+**Counting** is proved for a whole thread, once each post has been read as requests: votes,
+withdrawals and "same as". That reading is only tested, so a misread post can still be miscounted.
+The proofs of counting, rulings and "+1" also stop at the numbers and lists, and turning those into
+the tally's text is only tested.
 - A post from a listed account goes to a member whom it's listed for, and any other post to a member
   of the account's own name, whatever the plain nicknames are. It changes nobody else's vote.
 - Nobody has two live votes. The standings have every choice, most votes first, and count each live
   vote once.
 - A post takes effect just when it's in time and clear: each of its requests can be met, and
   whatever follows a vote is a vote for the same choice. Any other post changes no vote.
-- Each member ends with what their latest such post asked for. "Same as" gives the other member's
-  choice at that moment, and nobody else's post changes it afterward.
+- Each member ends with what they asked for in their latest post that took effect. "Same as" gives
+  the other member's choice at that moment, and nobody else's post changes it afterward.
 - The lists have exactly the unclear posts, the late posts that asked for something, and the members
-  whose latest such post was a withdrawal.
-- Beside an unclear or ignored post, the right one of these is chosen: the earlier vote stands, no vote is
-  counted, or the member has since voted or withdrawn.
+  whose latest post that took effect was a withdrawal.
+- What's said beside an unclear or ruled post is true: that the earlier vote stands, that no vote is
+  counted, or that the member has since voted or withdrawn.
 
 Once the **rulings** have been accepted, this is proved of them:
 - Each ruling is on a post in the thread, and names an account of the member who wrote it.
 - The list of rulings has every ruled post and no other, in post order, with its note and what it
   really came to: a vote for that choice, a withdrawal or nothing. A counted post is always clear
-  and in time, and an ignored one asks for nothing. Whether the member has since voted or withdrawn
-  is found rightly.
+  and in time, and an ignored one asks for nothing.
 - Any other post asks for just what it would with no rulings, and the rules above still hold, so a
   late post never counts. If a member's last post is in time, isn't ruled on, and just names a
   choice or says "unvote", that's how they end, whatever the rulings are.
 
-Once a **"+1"** has been found under a quotation, its post is proved to count as a vote or to be
-among the unclear posts, if it's in time and isn't ruled on. Any other phrase is proved to ask for
-the same there as anywhere else.
-
-These stop at the numbers and lists. Turning them into the tally's text is only tested.
+Once a **"+1"**, "same", "same here" or "me too" has been found under a quotation, its post is proved
+to count as a vote or to be among the unclear posts, if it's in time and isn't ruled on. Any other
+phrase, taken alone, is proved to mean the same there as anywhere else.
 
 **Quotations, strikeouts and code** are proved once a post has been split into tags and text.
-Adding, removing or changing the words inside them leaves the whole count as it was, and the tally
-is written from just the poll and its counts with and without rulings. That holds however the tags
-nest, overlap or fail to close. It doesn't cover whether a ruling is refused, or changing a tag
-there, since a stray one can make the post unclear. The name in a quotation's own tag isn't inside
-it, and does decide whom a "+1" copies.
-Wherever the author's own tags make text bold and don't strike it out, but a quoted strikeout covers
-it, the post's tags are proved to be found broken. That the tally then lists the post is tested.
+- Adding, removing or changing the words inside them never changes the tally, however the tags nest,
+  overlap or fail to close. The proof doesn't cover whether a ruling is refused.
+- That's true only of words. A stray tag inside a quotation can make the post unclear, or even hide
+  or uncover a vote with no warning. And the name in a quotation's tag decides whom a "+1" copies.
+- If a strikeout from a quotation covers bold that the author didn't strike out, the post's tags are
+  found to be broken. That the tally then lists the post is tested.
 
 **The tally's text** is proved to be one `[quote]` with no tags inside but `[b]` and `[u]`, whatever
 the title, the names, the notes and the posts hold. That it then casts no vote when it's posted is
@@ -156,6 +154,7 @@ Only tested:
 - the rest of reading the files, including the `@` and that no account is listed for two members
 - recognizing tags and those that are only shown as code, finding the bold text and noticing stray
   tags
+- that all of a post's bold phrases are read, under a quotation or not
 - which quotation a "+1" is under, whom its tag names, and that the "+1" copies that member
 - which spellings are the same account, that an unlisted account stays one member, and whom
   "same as" means, including that a later namesake doesn't affect an earlier one
