@@ -82,3 +82,104 @@ the post listed as unclear.
   below it goes to the author of the post before.
 - **Lettered choices are uneven.** With `Option A` and `Option B` and no nicknames, "Vote B" votes,
   but "Vote A" is only listed as other bold text.
+
+## 2027-01-09, a second review, at f707c3f
+The code is as it was above, so those three bugs are still open. I looked elsewhere, with about 130
+hand-written threads: possessives and post numbers after "same as", choices that are named like a
+withdrawal, comparisons, two requests in one phrase, look-alike accounts and odd times.
+
+These found nothing:
+- 100,000 random posts with no "+1" gave the same tallies as the program before the ticket.
+- In 1,500 random threads, a "+1" did just what "same as" does. In the 657 where a random ruling was
+  accepted, it gave the same standings as editing the post, and the right verdict without it.
+- 20,000 "same as" posts from 5,000 members took 2.3 s. A poll of 500 choices, a post of a million
+  lines and a letter with 400,000 accents each took under a second.
+
+### Bugs, worst first
+Each poll has `deadline: 2027-03-12 20:00`. The choices are `Chester Zoo`, `Lyme Park` and
+`Tatton Park`, unless others are given. In bugs 1 to 4, nothing is listed as unclear.
+
+**1. "Same as John's" copies Sue Johnson.**
+
+    #1 John Hart, 2027-03-01 09:00
+      [b]Zoo[/b]
+    #2 Sue Johnson, 2027-03-01 09:00
+      [b]Lyme[/b]
+    #3 Tom, 2027-03-01 09:00
+      [b]My vote is the same as John's[/b]
+
+- Right: Tom copies John Hart, or else #3 is unclear, as it is when there's no Johnson. He named
+  John, and SPEC.md has "same as" copy that member's choice.
+- Seen: `Lyme Park: 2 votes - Sue Johnson (#2), Tom (#3, same as Sue Johnson)`.
+- The same happens with "Same as John’s vote", with "Robert's" beside a Roberts, "William's" beside a
+  Williams, and "David's" beside a Davidson, even if the account is just "David".
+
+**2. "Cancel my vote" is a vote to cancel the outing.** The choices are `Go ahead` and `Cancel`.
+
+    #1 Tom, 2027-03-01 09:00
+      [b]Go ahead[/b]
+    #2 Tom, 2027-03-01 09:00
+      [b]Cancel my vote[/b]
+
+- Right: Tom withdraws, or else #2 is unclear. The phrase withdraws in other polls, even beside
+  `Cancel the trip`, and he never asked for the outing to be cancelled.
+- Seen: `Cancel: 1 vote - Tom (#2)`, and Cancel is in the lead.
+- The same happens with `choice: Call it off = Cancel`, and in a ruling's words. Beside a choice
+  `Withdraw`, README.md's own "I withdraw my vote" votes for it.
+
+**3. "I'd prefer that to the zoo" votes for the zoo.**
+
+    #1 Ann, 2027-03-01 09:00
+      [b]Lyme[/b]
+    #2 Tom, 2027-03-01 09:00
+      [b]Tatton[/b]
+    #3 Tom, 2027-03-01 09:00
+      [quote=Ann][b]Lyme[/b][/quote] [b]I'd prefer that to the zoo[/b]
+
+- Right: #3 is unclear, and Tatton stands, as with "I prefer this to the zoo". The zoo is what he's
+  turning down, and README.md says that a refusal isn't a vote.
+- Seen: `Chester Zoo: 1 vote - Tom (#3)`. "I prefer it to the zoo" does the same.
+
+**4. A "+1" straight after "Unvote" is lost.** Posts #1 and #2 are as in bug 3.
+
+    #3 Tom, 2027-03-01 09:00
+      [quote=Ann][b]Lyme[/b][/quote]
+      [b]Unvote[/b] [b]+1[/b]
+
+- Right: Tom copies Ann, since TICKET.md says that a "+1" may follow a withdrawal. Or, as the two
+  stretches are one phrase, #3 is unclear, as "Unvote, same here" is. NOTES.md says that a post takes
+  effect whole or not at all.
+- Seen: only the withdrawal counts. Tom is under "Withdrawn" with no vote, and the tally doesn't
+  mention his "+1". With a line break between the two stretches, he gets Lyme.
+- The same happens with "Unvote, +1", "Unvote and +1" and "Unvote, vote +1".
+
+**5. A choice's own question mark spoils a phrase that withdraws or copies too.** The choices are
+`Whodunnit? Night` and `Chester Zoo`. Tom votes "Zoo", and then "Unvote zoo, vote Whodunnit? Night".
+- Right: he has Whodunnit? Night. NOTES.md excuses a mark that's "part of the choice's own name".
+- Seen: the post "doesn't plainly name one choice", and the zoo stands.
+- The same happens with "Unvote Whodunnit? Night" from one of its voters, "Whodunnit? Night, same as
+  Ann" when she's one, and "Unvote, vote 4×4 Driving" for a choice of that name.
+
+**6. "Same as Will" doesn't find William.** William Hart votes "Lyme", and Tom writes "Same as Will".
+- Right: Tom copies him, as "Same as Wil" does. NOTES.md lets three letters abbreviate a name, and
+  bars common words only for choices.
+- Seen: the post "doesn't name another member". Nor does "Same as Will Hart".
+
+### For the owner to decide
+These follow the written rules, or aren't ruled out by them. I saw each one.
+- **"Same as" can hit a stranger, with no warning.** "Same as #2", meaning the post, copies the
+  account dave_2. "Same as Mum" copies Mumtaz, and "same as bro" copies Sue Brown.
+- **A withdrawal's word always withdraws, unless it's a choice's whole name.** `The coach offer has
+  been [b]withdrawn[/b]` takes away my vote. So does "I vote to withdraw", beside a choice `Withdraw
+  from the league`.
+- **Part of a word or name votes.** If there's one park, `[b]Park[/b]ing is dear` votes for it, and
+  so does `[b][s]Lyme[/s] Park[/b]`. A bold "We'd" votes for Wednesday.
+- **Dates have initials.** With the choices `10/4`, `24/4` and `1/5`, "14" votes for 10/4.
+- **A mistyped tag after good bold goes unnoticed.** `[b]Zoo[/b] no wait [/b]MOSI[/b]` votes for the
+  zoo, and the post isn't listed.
+- **Full stops in initials aren't ignored.** "M.O.S.I." isn't the nickname MOSI, and "MEN Arena"
+  isn't `M.E.N. Arena`. These posts are listed.
+- **A comma in an `@` account silently splits it.** With `member: Margaret = @Okafor, M`, her two
+  accounts have a vote each.
+- **A comment after a choice is part of its name.** With `choice: Lyme Park # free for members`, a
+  bold "free" votes for it.
