@@ -118,14 +118,14 @@ const two_choices = "deadline: 2027-03-12 20:00\nchoice: Chester Zoo\nchoice: Ly
 
 // What's printed below the deadline, without the blank lines, for posts that are given as (author,
 // text).
-fn tally_lines(posts: [(Str, Str)], rest_of_poll: Str = "") -> List<Text> {
+fn tally_lines_in(listed: Str, posts: [(Str, Str)]) -> List<Text> {
   var thread_text = "", printed = ""
   for index, (author, text) in posts {
     thread_text.add("#{index + 1} {author}, 2027-03-01 09:00\n  {text}\n")
   }
 
   scenarios.run(main, autostart: false, () => {
-    write_file("poll", "{two_choices}{rest_of_poll}")
+    write_file("poll", "deadline: 2027-03-12 20:00\n{listed}")
     run = run_command("poll", input: thread_text)
     expect run.exit_code == 0 and run.stderr == ""
     printed = run.stdout
@@ -133,6 +133,10 @@ fn tally_lines(posts: [(Str, Str)], rest_of_poll: Str = "") -> List<Text> {
 
   lines = printed.lines().filter(line => not line.is_empty())
   lines[3..lines.size - 1].map(line => copy line)
+}
+
+fn tally_lines(posts: [(Str, Str)], rest_of_poll: Str = "") -> List<Text> {
+  tally_lines_in("choice: Chester Zoo\nchoice: Lyme Park\n{rest_of_poll}", posts)
 }
 
 test "an author who has someone's nickname as their name is another member" with scenarios {
@@ -777,4 +781,57 @@ test "replies are counted as in the model" (drawn: List<model.Post>) with scenar
   posts = drawn.map(post => post.simplified())
   expect run_with(model.poll_text, model.thread_text(posts))
     == CommandResult { stdout: model.tally_text(posts) }
+}
+
+test "a choice called A is read as B and C are" with scenarios {
+  posts = [
+    ("Tom", "[b]B[/b]"),
+    ("Tom", "[b]Unvote, vote A[/b]"),
+    ("Ann", "[b]B[/b]"),
+    ("Ann", "[b]Unvote A[/b]"),
+    ("Raj", "[b]A[/b]"),
+    ("Raj", "[b]Unvote A, vote C[/b]"),
+    ("Sue", "[b]A[/b]"),
+    ("Sue", "[b]A and B[/b]"),
+    ("Joe", "[b]A/B[/b]"),
+    ("Kim", "[b]A, same as Raj[/b]"),
+    ("Lee", "[b]I vote for A[/b]"),
+  ]
+  listed = "choice: Chester Zoo = A\nchoice: Lyme Park = B\nchoice: Tatton Park = C"
+  expect tally_lines_in(listed, posts) == [
+    "[b]Chester Zoo: 3 votes[/b] - Tom (#2), Sue (#7), Lee (#11)",
+    "[b]Lyme Park: 1 vote[/b] - Ann (#3)",
+    "[b]Tatton Park: 1 vote[/b] - Raj (#6)",
+    "In the lead: Chester Zoo, with 3 of 5 votes.",
+    "[u]Unclear votes[/u]",
+    `Ann (#4) "Unvote A": had no vote for Chester Zoo to withdraw. `
+      + "The vote for Lyme Park in #3 stands.",
+    `Sue (#8) "A and B": doesn't plainly name one choice. The vote for Chester Zoo in #7 stands.`,
+    `Joe (#9) "A/B": doesn't plainly name one choice. No vote is counted.`,
+    `Kim (#10) "A, same as Raj": asks for different things. No vote is counted.`,
+  ]
+}
+
+test "a choice called Yes is read as one, though it may lead in to itself" with scenarios {
+  posts = [
+    ("Tom", "[b]No[/b]"),
+    ("Tom", "[b]Unvote, vote Yes[/b]"),
+    ("Ann", "[b]Yes please[/b]"),
+    ("Ann", "[b]Yes and no[/b]"),
+    ("Raj", "[b]Yes or No[/b]"),
+    ("Sue", "[b]Yes, I vote yes[/b]"),
+    ("Joe", "[b]Yes[/b]"),
+    ("Joe", "[b]Unvote Yes, vote No[/b]"),
+    ("Kim", "[b]not Yes[/b]"),
+  ]
+  listed = "choice: Yes\nchoice: No"
+  expect tally_lines_in(listed, posts) == [
+    "[b]Yes: 3 votes[/b] - Tom (#2), Ann (#3), Sue (#6)",
+    "[b]No: 1 vote[/b] - Joe (#8)",
+    "In the lead: Yes, with 3 of 4 votes.",
+    "[u]Unclear votes[/u]",
+    `Ann (#4) "Yes and no": doesn't plainly name one choice. The vote for Yes in #3 stands.`,
+    `Raj (#5) "Yes or No": doesn't plainly name one choice. No vote is counted.`,
+    `Kim (#9) "not Yes": doesn't plainly name one choice. No vote is counted.`,
+  ]
 }
