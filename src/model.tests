@@ -3,7 +3,7 @@
 pub const poll_text = """
   title: March outing
   deadline: 2027-03-12 20:30
-  choice: Chester Zoo
+  choice: Chester Zoo = A
   choice: Lyme Park = Pemberley
   choice: Tatton Park
   member: Ann Lee = @Nan
@@ -20,7 +20,7 @@ table Person | full_name: Str | other_name: Str {
 }
 
 table Outing | full_name: Str | short_name: Str {
-  zoo        | "Chester Zoo"  | "zoo"
+  zoo        | "Chester Zoo"  | "A"
   lyme       | "Lyme Park"    | "Pemberley"
   tatton     | "Tatton Park"  | "Tatt"
 }
@@ -35,6 +35,7 @@ table Refusal | written: Str {
   negation    | "not the zoo"
   leaving     | "Changing my zoo vote"
   question    | "Will it be the zoo"
+  two_choices | "A and Pemberley"
 }
 
 type Request =

@@ -382,3 +382,79 @@ test "a phrase that names a choice still names it under a quotation" {
   expect asked_under("Ann Lee", "same", ["Same Old Pub", "Same Again"])
     == [:unclear(:ambiguous(["Same Old Pub", "Same Again"]))]
 }
+
+// What the phrase asks for, in a poll of these choices.
+fn asked_in(outings: [Str], phrase: Str) -> List<Request> {
+  choices = named(outings)
+  members = named(["Ann Lee"])
+  author: Member = "Dave Smith"
+  requests(phrase, Context { choices, members, author })
+}
+
+// Words that mean something else in a poll with no choice of that name.
+const set_words: List<Text> = words.split("""
+  a again am and change down for go in is it may me my new no now ok out please switch that the then
+  to vote will yes
+  """)
+
+table Piece | text: Str {
+  vote      | "vote"
+  i_vote    | "I vote for"
+  my_vote   | "my vote"
+  new_vote  | "new vote"
+  joined    | "and"
+  either    | "or"
+  please    | "please"
+  it_is     | "it is"
+  refusal   | "not"
+  zoo       | "zoo"
+  lyme      | "Lyme Park"
+  park      | "park"
+  unvote    | "unvote"
+  withdraw  | "withdraw"
+  count_me  | "count me"
+  copying   | "same as Ann"
+  chat      | "day"
+}
+
+type Pieces = List<Piece> where it.size <= 3
+
+fn text_of(pieces: [Piece]) -> Text { pieces.map(piece => piece.text).join(" ") }
+
+// What the phrase comes to in a poll with a choice of this name, which is shown as "it".
+fn gist(name: Str, before: Str, after: Str) -> List<Text> {
+  found = asked_in([name, "Zoo", "Lyme Park", "Tatton Park"], "{before} {name} {after}")
+  if found.any(request => request is :unclear(_)) { return ["unclear"] }
+  found.map(request => match request {
+    :choose(choice) if choice == name => "choose it"
+    :withdraw(some(choice)) if choice == name => "withdraw it"
+    else => "{request}"
+  })
+}
+
+test "a choice's name reads the same in any phrase, whichever word it is" (
+  before: Pieces,
+  after: Pieces,
+) {
+  (start, end) = (text_of(before), text_of(after))
+  for name in set_words.filter(word => not words.split("{start} {end}").has(word)) {
+    expect (name, gist(name, start, end)) == (name, gist("c", start, end))
+  }
+}
+
+test "a phrase that offers two choices votes for neither, whatever they're called" {
+  // "C" and "Z" are also the initials of a word in Chester Zoo.
+  others = ["Yes please", "Go for it", "Abstain", "C", "Z", "PM"]
+  names = set_words + others.map(name => copy name)
+  name = names[each(0..names.size)]
+  for link in [" and ", " & ", " or ", "/", ", ", " + "] {
+    for second in ["B", "No thanks", "Chester", "Zoo", "Chester Zoo"] {
+      for offer in ["{name}{link}{second}", "{second}{link}{name}"] {
+        for phrase in [offer, "I vote {offer}, thanks", "Unvote, vote {offer}"] {
+          found = asked_in([name, "B", "No thanks", "Chester Zoo"], phrase)
+          expect (phrase, found.any(request => request is :choose(_))) == (phrase, false)
+        }
+      }
+    }
+  }
+}
