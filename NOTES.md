@@ -17,6 +17,7 @@
 11. No ruling on an earlier post beats my later clear vote or withdrawal, and none makes a late post count. Whether it's clear is judged in the thread as ruled.
 12. The verdict "without these rulings" is just what the same thread gives with none.
 13. If my "+1" under a quotation is in time but can't be counted, the tally lists my post.
+14. A phrase that offers two choices never votes for either, even if one is called A, Yes or AM.
 
 ## Other rules
 - The thread is a text file with a heading for each post and the post's text indented below it. The indent stops a member from forging a heading.
@@ -27,10 +28,13 @@
 - Once an author whose name is another member's plain nickname has posted, "same as" that name is unclear from anyone else. From one of the two, it means the other.
 - The chat next to the bold is never read, so `How about [b]Zoo[/b]?` and `not [b]Zoo[/b]` are votes for the zoo.
 - In a vote, case, accents and punctuation are ignored, and "&" is "and". A number keeps its sign, so "+1", "-1" and "£1" never name a choice 1. A question mark, a thumbs-down, a cross, a no-entry sign or a line through a letter (Z̶o̶o̶) makes it unclear, unless it's written as part of the choice's own name.
-- "Is", "am", "will" or "would" followed at once by "it", "that" or "I" counts as a question mark, also beside "same as" or a withdrawal. It doesn't where both words are part of the name that's meant, in full or abbreviated, as in "Is It Cake Night" or "same as Will I". Other questions without a question mark aren't guessed at.
+- "Is", "am", "will" or "would" followed at once by "it", "that" or "I" counts as a question mark, also beside "same as" or a withdrawal. It doesn't where both words are part of the name that's meant, in full or abbreviated, as in "Is It Cake Night" or "same as Will I", or where one is the choice's whole name and is only written once, as in "AM it is". Other questions without a question mark aren't guessed at.
 - A name or nickname in full, with or without its leading "the" or "a", beats an abbreviation. An abbreviation needs a whole word, the first three letters of one, or the initials. Initials that also begin another name, as "Mo" does for Mary Okafor and Mohammed, are ambiguous. A common word such as "not" or "can" never abbreviates a choice. Misspellings aren't guessed at.
 - A bare abbreviation votes, so a bold "PS" is a vote for Peak Safari, and "10" for 10 Pin Bowling.
 - Only set words may surround a choice, such as "I vote for" and "please" (src/words.stet). With any others, bold text that mentions a choice or says "vote" is unclear. "Down" is one only in "me down" and "down for", so "down with the zoo" is unclear. "New" is one only before "vote", "choice" or "pick".
+- A word that's a choice's whole name or nickname is read as that choice, and not as a set word, unless it's part of a longer name written there. So with a choice Out, "count me out" is unclear, and with a choice Abstain, so is "Abstain and vote No". It may still lead in to its own choice, as in "Yes, I vote yes" or "A: Chester Zoo". "I" is only a choice where it's all that the phrase names, and "same as" and "same here" keep their meanings (rule 4).
+- A name that's made of several set words, such as "Go for it", isn't taken for the words around another choice, or for those after a withdrawal or before "same as".
+- A choice's name may be an initial in another's, so "C Zoo" is Chester Zoo even if there's a choice C. With "and", "or", a line break or one of `/ \ | , ; +` between the words, as in "C/Zoo", the phrase offers both, and is unclear.
 - A phrase is unclear if "change", "changing", "switch" or "switching" comes before the choice and "vote" comes straight after it, as in "Changing my zoo vote". Words of the choice's own name don't count. In a phrase that withdraws and then votes, the choice is the one that's voted for.
 - A post takes effect whole or not at all. It may withdraw and then vote, or give the same choice twice, as in "Zoo, same as Ann". Voting and then withdrawing is unclear. So is putting two different choices in bold: the last one doesn't win.
 - A member who repeats their vote is listed with the later post.

@@ -93,6 +93,10 @@ ruled votes, so it may now need a ruling too.
 ## Limits
 - Chat outside the bold is never read, so `not [b]Zoo[/b]` votes.
 - A bare abbreviation votes, even if it was only emphasis.
+- A word that's a choice's whole name or nickname is read as that choice, even in chat. So with a
+  choice called A, a bold "what a day" is unclear, and with one called AM, so is "I am for PM".
+- The word "I" is the exception. If a choice is called I, "I" votes for it, but "I and B" votes for
+  B, and "Unvote, vote I" only withdraws. It's best to skip that letter.
 - Only the listed tags quote or strike out, so `>` and `~~` don't. They're `[quote]`, `[s]`,
   `[strike]` and `[del]`, with `[code]` and `[noparse]` for code.
 - A question without a question mark may be read as a vote.

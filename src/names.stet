@@ -7,7 +7,7 @@ const small_words: List<Text> = ["a", "and", "at", "in", "of", "on", "the", "to"
 // One way to write a name: the name itself, or one of its nicknames.
 data Spelling { name: Text, words: List<Text>, initials: List<Text> }
 
-pub type Names { spellings: List<Spelling> = [] }
+pub type Names { spellings: List<Spelling> = [], one_word: Set<Text> = Set() }
 
 pub spec fn Names.has(self, name: Text) -> Bool {
   any spelling in @spellings { spelling.name == name }
@@ -23,7 +23,19 @@ pub fn Names.add(edit self, name: Str, spelling: Str) {
   claim every each: Text { @has(each) == ((old self).has(each) or each == name) }
 
   all = words.split(spelling)
+  if all is [word] { _ = @one_word.add(word) }
   @spellings.push(Spelling { name, words: all, initials: initials_of(all) })
+}
+
+// Whether the word is a whole name or nickname, and so can't be passed over as "a" or "yes" would
+// be. "I" leads in to too many votes for that.
+pub fn Names.is_name(self, word: Str) -> Bool { @one_word.has(word) and word != "i" }
+
+// Those whose name or nickname is written out somewhere in the phrase, other than as "I".
+pub fn Names.written_in(self, phrase: [Text]) -> List<Text> {
+  @names_where(spelling => {
+    spelling.words is not ["i"] and words.has_run(phrase, spelling.words)
+  })
 }
 
 // Every choice that the phrase could stand for. A name or nickname that's written out in full beats
@@ -33,9 +45,29 @@ pub fn Names.choices_for(self, phrase: [Text]) -> List<Text> {
 
   in_full = @in_full(phrase)
   core = words.core(phrase)
-  if not in_full.is_empty() or not core.any(is_telling) { return in_full }
+  if not in_full.is_empty() or not core.any(is_telling) { return @alone_in(in_full, phrase) }
 
-  @abbreviated_to(core)
+  // These aren't narrowed down, or "a park" would pick Alexandra Park if there's a choice A.
+  abbreviated = @abbreviated_to(core)
+  if @alone_in(abbreviated, phrase).is_empty() { [] } else { abbreviated }
+}
+
+// Leaves out any choice that only fits the phrase if another is taken for a lead-in or a sign-off,
+// as in "Yes and no". The one choice that's meant may lead in to itself, as in "Yes, I vote yes".
+fn Names.alone_in(self, meant: List<Text>, phrase: [Text]) -> List<Text> {
+  claim every name in result { meant.has(name) }
+
+  if words.core(phrase).size == phrase.size { return meant }
+  meant.filter(choice => {
+    (start, end) = @span_of([choice], phrase) else panic("a choice that's meant has a span")
+    around = @written_in(phrase[..start]) + @written_in(phrase[end..])
+    around.all(other => meant == [other])
+  })
+}
+
+// Whether the word is another choice's name, and not a whole word of this one's.
+pub fn Names.is_rival(self, word: Str, choice: Str) -> Bool {
+  @is_name(word) and not @spellings.any(each => each.name == choice and each.words.has(word))
 }
 
 // The choices whose name or nickname is the phrase, apart from any lead-in and sign-off.
@@ -108,7 +140,7 @@ pub fn Names.span_of(self, meant: [Text], phrase: [Text]) -> (Int, Int)? {
 
 // Whether any one word of the phrase could stand for a choice.
 pub fn Names.is_mentioned_in(self, phrase: [Text]) -> Bool {
-  phrase.any(word => is_telling(word) and not @choices_for([word]).is_empty())
+  phrase.any(word => @is_name(word) or (is_telling(word) and not @choices_for([word]).is_empty()))
 }
 
 fn Names.names_where(self, fits: fn(Spelling) -> Bool) -> List<Text> {

@@ -68,7 +68,8 @@ fn read_phrase(phrase: Str, all: [Text], clauses: [Clause], context: Context) ->
   name = if found is [:choose(choice)] { choice[..] } else { "" }
   if is_doubting(phrase, name)
       or is_asking(all, clauses, context)
-      or is_leaving(all, clauses, context) {
+      or is_leaving(all, clauses, context)
+      or is_listing(phrase, clauses, found, context) {
     return [:unclear(:not_understood)]
   }
 
@@ -80,10 +81,21 @@ fn is_asking(all: [Text], clauses: [Clause], context: Context) -> Bool {
   questions = questions_in(all)
   if questions == 0 { return false }
 
-  questions > clauses.sum(clause => {
-    (start, end) = clause.name_span(context) else return 0
-    questions_in(clause.words[start..end])
-  })
+  questions > clauses.sum(clause => clause.questions_in_name(context))
+}
+
+// A choice's one-word name is no part of a question if it's only written once, so "AM it is" asks
+// nothing, but "Am I down for AM" does.
+fn Clause.questions_in_name(self, context: Context) -> Int {
+  (start, end) = @name_span(context) else return 0
+  if @act is not :same_as
+      and @words[start..end] is [word]
+      and context.choices.is_name(word)
+      and @words.count(each => each == word) == 1 {
+    return questions_in(@words[max(start - 1, 0)..min(end + 1, @words.size)])
+  }
+
+  questions_in(@words[start..end])
 }
 
 fn questions_in(all: [Text]) -> Int {
@@ -101,10 +113,29 @@ fn is_leaving(all: [Text], clauses: [Clause], context: Context) -> Bool {
   if not all.any(is_change) { return false }
   clause = clauses.last_where(each => each.act is not :same_as) else return false
   (start, end) = clause.name_span(context) else return false
-  all[..clause.start + start].any(is_change) and clause.words[end..] is ["vote", ..]
+  all[..clause.start + start].any(word => is_change(word) and not context.choices.is_name(word))
+    and clause.words[end..] is ["vote", ..]
 }
 
 fn is_change(word: Str) -> Bool { word is "change" | "changing" | "switch" | "switching" }
+
+const list_marks = ascii_set("/\\|,;+\n")
+
+// "C Zoo" is short for Chester Zoo even if another choice is called C, but "C/Zoo" offers the two.
+fn is_listing(phrase: Str, clauses: [Clause], found: [Request], context: Context) -> Bool {
+  for at, request in found {
+    :choose(choice) = request else continue
+    clause = clauses[at]
+    if not clause.words.any(word => context.choices.is_rival(word, choice)) { continue }
+    (start, end) = clause.name_span(context) else continue
+    name = clause.words[start..end]
+    parts = phrase.split_in(list_marks).map(part => words.split(part))
+    return name.any(word => word is "and" | "or")
+      or not parts.any(part => words.has_run(part, name))
+  }
+
+  false
+}
 
 // A mark that's written as part of the choice's own name, as in "Whodunnit? Night", is no sign of
 // doubt. In "Night?" it is.
@@ -148,10 +179,11 @@ fn clauses_in(all: [Text], context: Context) -> List<Clause> {
   // A choice may be called "Same as last year".
   if not context.choices.in_full(all).is_empty() { return [Clause { act: :choose, words: all }] }
 
-  if cut_withdrawal(all) is some((opening, rest)) {
+  if cut_withdrawal(all, context) is some((opening, rest)) {
     // "Unvote Zoo, vote Lyme" asks for two things, but "withdraw my vote for Zoo" only for one.
     start = all.size - rest.size
-    at = second_vote(opening, rest) else return [Clause { act: :withdraw, words: rest, start }]
+    at = second_vote(opening, rest, context)
+      else return [Clause { act: :withdraw, words: rest, start }]
     return [
       Clause { act: :withdraw, words: rest[..at], start },
       Clause { act: :choose, words: rest[at..], start: start + at },
@@ -160,7 +192,10 @@ fn clauses_in(all: [Text], context: Context) -> List<Clause> {
 
   at = find_same_as(all) else return [Clause { act: :choose, words: all }]
   copying = Clause { act: :same_as, words: all[at + 2..], start: at + 2 }
-  if words.without_lead_in(all[..at]).is_empty() { return [copying] }
+  if words.without_lead_in(all[..at]).is_empty() and names_nothing(all[..at], context) {
+    return [copying]
+  }
+
   [Clause { act: :choose, words: all[..at] }, copying]  // As in "Zoo, same as Ann".
 }
 
@@ -182,31 +217,45 @@ fn read_clauses(clauses: [Clause], context: Context) -> List<Request> {
 // A bare "My vote:" doesn't, since the choice may follow in bold of its own.
 fn looks_like_vote(all: [Text], context: Context) -> Bool {
   has_vote_word = all.any(word => word is "vote" | "voting" | "unvote")
-  (has_vote_word and not words.core(all).is_empty()) or context.choices.is_mentioned_in(all)
+  (has_vote_word and not words.core(all).is_empty())
+    or context.choices.is_mentioned_in(all)
+    or not context.choices.in_full(all).is_empty()
 }
 
-// The words that withdraw, and those that follow them.
-fn cut_withdrawal(all: [Text]) -> ([Text], [Text])? {
+// These words are only a lead-in and a sign-off, and no choice is hidden among them.
+fn names_nothing(all: [Text], context: Context) -> Bool {
+  words.core(all).is_empty() and context.choices.written_in(all).is_empty()
+}
+
+// The words that withdraw, and those that follow them. If there's a choice called Yes or Out, then
+// "Yes, unvote" or "count me out" names it, and is no plain withdrawal.
+fn cut_withdrawal(all: [Text], context: Context) -> ([Text], [Text])? {
   rest = words.without_lead_in(all)
   opening = try withdrawals.first_where(phrase => rest.first_items(phrase.size) == phrase)
+  end = all.size - rest.size + opening.size
+  if all[..end].any(word => context.choices.is_name(word)) { return none }
   (rest[..opening.size], rest[opening.size..])
 }
 
-fn second_vote(opening: [Text], rest: [Text]) -> Int? {
+fn second_vote(opening: [Text], rest: [Text], context: Context) -> Int? {
+  if context.choices.is_name("vote") { return none }
   vote = try rest.find_last_where(word => word == "vote")
-  at = if rest[..vote] is [.., "new"] { vote - 1 } else { vote }
-  if is_new_vote(opening, rest[..at]) and not words.core(rest[at..]).is_empty() { at } else { none }
+  has_new = rest[..vote] is [.., "new"] and not context.choices.is_name("new")
+  at = if has_new { vote - 1 } else { vote }
+  if not is_new_vote(opening, rest[..at], context) { return none }
+  if names_nothing(rest[at..], context) { none } else { at }
 }
 
 // Whether the withdrawal is plainly over, so that a "vote" after these words begins another. If
 // not, it's the vote that's being withdrawn, as in "retract vote: Zoo".
-fn is_new_vote(opening: [Text], between: [Text]) -> Bool {
+fn is_new_vote(opening: [Text], between: [Text], context: Context) -> Bool {
   match between {
     [] => opening is [.., "vote" | "unvote" | "unvoting"]
+    [.., last] if context.choices.is_name(last) => true
     [.., "vote" | "and" | "then" | "so" | "now" | "instead" | "to"] => true
     [.., "i" | "id" | "ill" | "will" | "would" | "lets"] => true
     [.., "my" | "me" | "the" | "that" | "a"] => false
-    else => not words.core(between).is_empty()  // It has named what it gives up.
+    else => not names_nothing(between, context)  // It has named what it gives up.
   }
 }
 
@@ -227,7 +276,7 @@ fn choose(name: [Text], context: Context) -> Request {
 }
 
 fn withdraw(name: [Text], context: Context) -> Request {
-  if words.core(name).is_empty() { return :withdraw(none) }
+  if names_nothing(name, context) { return :withdraw(none) }
   match choose(name, context) {
     :choose(choice) => :withdraw(choice)
     unclear => unclear
@@ -236,7 +285,16 @@ fn withdraw(name: [Text], context: Context) -> Request {
 
 // When one Dave writes "same as Dave", he means the other.
 fn same_as(name: [Text], context: Context) -> Request {
-  match context.members.members_for(name).filter(member => member != context.author) {
+  members = context.members.members_for(name)
+
+  // "Same as Ann now" says more than "same as Ann" if there's a choice called Now.
+  if name.any(word => context.choices.is_name(word))
+      and context.members.span_of(members, name) is some((_, end))
+      and name[end..].any(word => context.choices.is_name(word)) {
+    return :unclear(:unknown_member)
+  }
+
+  match members.filter(member => member != context.author) {
     [] => :unclear(:unknown_member)
     [member] => :same_as(member)
     several => :unclear(:ambiguous(several))

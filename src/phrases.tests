@@ -458,3 +458,51 @@ test "a phrase that offers two choices votes for neither, whatever they're calle
     }
   }
 }
+
+test "a choice's name may be part of a longer one, or lead in to its own choice" {
+  outings = ["A", "B", "A and B", "Take a Hike", "Go", "Go Karting", "C", "Chester Zoo"]
+  (phrase, choice) = each(
+    ("I vote A and B", "A and B"),
+    ("take a hike, please", "Take a Hike"),
+    ("a hike", "Take a Hike"),
+    ("I vote Go Karting", "Go Karting"),
+    ("go kart", "Go Karting"),
+    ("C. Zoo, please", "Chester Zoo"),
+    ("Go with Go", "Go"),
+  )
+  expect asked_in(outings, phrase) == [:choose(choice)]
+}
+
+test "a choice's name doesn't settle an ambiguous word" {
+  expect asked_in(["A", "Alexandra Park", "Lyme Park"], "I'd like a park")
+    == [:unclear(:ambiguous(["Alexandra Park", "Lyme Park"]))]
+}
+
+test "a choice's name is read as one even in chat or a withdrawal's own words" {
+  (name, phrase) = each(
+    ("A", "what a day"),
+    ("AM", "I am for PM"),
+    ("AM", "Am I down for AM"),
+    ("Yes", "Yes, unvote"),
+    ("Out", "Count me out"),
+    ("Abstain", "Abstain and vote PM"),
+    ("Yes please", "Yes please / PM"),
+  )
+  expect asked_in([name, "PM"], phrase) == [:unclear(:not_understood)]
+}
+
+test "a name of several set words isn't overlooked either" {
+  outings = ["Go for it", "Stay in"]
+  expect asked_in(outings, "Unvote, vote Go for it") == [:withdraw(none), :choose("Go for it")]
+  expect asked_in(outings + ["No thanks"], "Go for it/No thanks") == [:unclear(:not_understood)]
+  expect asked_in(outings, "Unvote Go for it") == [:withdraw("Go for it")]
+  expect asked_in(outings, "Go for it, same as Ann") == [:choose("Go for it"), :same_as("Ann Lee")]
+}
+
+test "\"I\" and \"same as\" keep their meanings, even if they're choices" {
+  outings = ["B", "I", "Same"]
+  expect asked_in(outings, "I vote B") == [:choose("B")]
+  expect asked_in(outings, each("I", "I vote I")) == [:choose("I")]
+  expect asked_in(outings, "I withdraw") == [:withdraw(none)]
+  expect asked_in(outings, "I vote the same as Ann") == [:same_as("Ann Lee")]
+}

@@ -94,3 +94,12 @@ pub fn is_padded(phrase: [Text], name: [Text]) -> Bool {
 
   false
 }
+
+// Whether the phrase has these words one after another.
+pub fn has_run(phrase: [Text], run: [Text]) -> Bool {
+  for start in 0..phrase.size {
+    if phrase[start..].starts_with(run) { return true }
+  }
+
+  false
+}
