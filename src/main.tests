@@ -835,3 +835,22 @@ test "a choice called Yes is read as one, though it may lead in to itself" with 
     `Kim (#9) "not Yes": doesn't plainly name one choice. No vote is counted.`,
   ]
 }
+
+test "\"+ 1\" is \"+1\", and \"- 1\" is \"-1\", even if a choice has a 1" with scenarios {
+  posts = [
+    ("Ann", "[b]8 May[/b]"),
+    ("Tom", "[quote=Ann][b]8 May[/b][/quote] [b]+ 1[/b]"),
+    ("Raj", "[quote=Ann][b]8 May[/b][/quote] [b]➕1[/b]"),
+    ("Sue", "[quote=Ann][b]8 May[/b][/quote] [b]- 1[/b]"),
+    ("Joe", "[b]+ 1[/b]"),
+    ("Kim", "[b]Vote - 1 May[/b]"),
+  ]
+  listed = "choice: Saturday 1 May\nchoice: Saturday 8 May"
+  expect tally_lines_in(listed, posts) == [
+    "[b]Saturday 8 May: 3 votes[/b] - Ann (#1), Tom (#2, same as Ann), Raj (#3, same as Ann)",
+    "[b]Saturday 1 May: 1 vote[/b] - Kim (#6)",
+    "In the lead: Saturday 8 May, with 3 of 4 votes.",
+    "[u]Other bold text, not read as votes[/u]",
+    `"- 1" (#4), "+ 1" (#5)`,
+  ]
+}
