@@ -50,6 +50,8 @@ type Requests = List<Request> where it.size <= 3
 
 table Agreement | written: Str {
   plus_one      | "+1"
+  spaced        | "+ 1"
+  emoji         | "➕1"
   same          | "SAME"
   same_here     | "Same here."
   me_too        | "Me too!"

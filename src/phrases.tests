@@ -506,3 +506,54 @@ test "\"I\" and \"same as\" keep their meanings, even if they're choices" {
   expect asked_in(outings, "I withdraw") == [:withdraw(none)]
   expect asked_in(outings, "I vote the same as Ann") == [:same_as("Ann Lee")]
 }
+
+table Plus | text: Str {
+  plain    | "+"
+  wide     | "＋"
+  heavy    | "➕"
+  emoji    | "➕\u{fe0f}"
+}
+
+table Minus | text: Str {
+  hyphen    | "-"
+  minus     | "−"
+  dash      | "–"
+  heavy     | "➖"
+  emoji     | "➖\u{fe0f}"
+}
+
+table Gap   | text: Str {
+  space     | " "
+  no_break  | "\u{a0}"
+  thin      | "\u{2009}"
+  tab       | "\t"
+  line      | "\n"
+  invisible | "\u{200b}"
+}
+
+test "a plus reads the same in any phrase, however it's written and spaced" (
+  before: Pieces,
+  plus: Plus,
+  gaps: List<Gap>,
+  number: u8,
+  after: Pieces,
+) {
+  outings = ["Zoo", "Lyme Park", "Saturday {number} May"]
+  (start, gap, end) = (text_of(before), gaps.map(each => each.text).join(""), text_of(after))
+  expect asked_under("Ann Lee", "{start} {plus.text}{gap}{number} {end}", outings)
+    == asked_under("Ann Lee", "{start} +{number} {end}", outings)
+  expect asked_under("Ann Lee", "{plus.text}{gap}1", outings) == [:same_as("Ann Lee")]
+}
+
+test "a minus and a number cast no vote alone, but a dash may lead in to one" (
+  minus: Minus,
+  gaps: List<Gap>,
+  number: u8,
+) {
+  date = "Saturday {number} May"
+  dashed = "{minus.text}{gaps.map(each => each.text).join("")}{number}"
+  for phrase in [dashed, "({dashed})!"] { expect asked_under("Ann Lee", phrase, [date]).is_empty() }
+  for phrase in ["Vote {minus.text} {number}", "{minus.text} {number} May"] {
+    expect asked_under("Ann Lee", phrase, [date]) == [:choose(date)]
+  }
+}
