@@ -28,6 +28,7 @@
 - Once an author whose name is another member's plain nickname has posted, "same as" that name is unclear from anyone else. From one of the two, it means the other.
 - The chat next to the bold is never read, so `How about [b]Zoo[/b]?` and `not [b]Zoo[/b]` are votes for the zoo.
 - In a vote, case, accents and punctuation are ignored, and "&" is "and". A number keeps its sign, so "+1", "-1" and "£1" never name a choice 1. A question mark, a thumbs-down, a cross, a no-entry sign or a line through a letter (Z̶o̶o̶) makes it unclear, unless it's written as part of the choice's own name.
+- A plus, as + or ➕, belongs to the number after it, even across spaces, so "+ 1" and "➕1" are "+1". So does a minus or ➖, if the phrase has nothing else but the number's digits and punctuation: "- 1" casts no vote, but "Vote - 1 May" does. A name such as "Pizza + 10 Pin" can be written with or without its plus.
 - "Is", "am", "will" or "would" followed at once by "it", "that" or "I" counts as a question mark, also beside "same as" or a withdrawal. It doesn't where both words are part of the name that's meant, in full or abbreviated, as in "Is It Cake Night" or "same as Will I", or where one is the choice's whole name and is only written once, as in "AM it is". Other questions without a question mark aren't guessed at.
 - A name or nickname in full, with or without its leading "the" or "a", beats an abbreviation. An abbreviation needs a whole word, the first three letters of one, or the initials. Initials that also begin another name, as "Mo" does for Mary Okafor and Mohammed, are ambiguous. A common word such as "not" or "can" never abbreviates a choice. Misspellings aren't guessed at.
 - A bare abbreviation votes, so a bold "PS" is a vote for Peak Safari, and "10" for 10 Pin Bowling.

@@ -41,7 +41,7 @@ numbers have to rise. Write the times and the deadline as the forum's clock show
 | `Lyme Park`, `Pemberley`, `I vote for Lyme, please` | a vote, which replaces any earlier one |
 | `zoo`, `Ches. Zoo`, `CZ` | the same, if the words, beginnings or initials fit just one choice |
 | `same as Mags` | the choice that she has at that moment |
-| `+1`, `same`, `same here`, `me too`, under a quotation | "same as" the member who is quoted |
+| `+1`, `+ 1`, `same`, `same here`, `me too`, under a quotation | "same as" the member who is quoted |
 | `unvote`, `I withdraw my vote`, `count me out` | no vote |
 | `Zoo?`, `not the zoo`, `zoo or Lyme` | unclear, so the earlier vote stands |
 | `Is it the zoo`, `Changing my zoo vote` | unclear too |

@@ -22,7 +22,12 @@ pub fn Names.new() -> Names {
 pub fn Names.add(edit self, name: Str, spelling: Str) {
   claim every each: Text { @has(each) == ((old self).has(each) or each == name) }
 
-  all = words.split(spelling)
+  (joined, apart) = (words.split(spelling), words.split_apart(spelling))
+  @add_words(name, joined)
+  if apart != joined { @add_words(name, apart) }
+}
+
+fn Names.add_words(edit self, name: Str, take all: List<Text>) {
   if all is [word] { _ = @one_word.add(word) }
   @spellings.push(Spelling { name, words: all, initials: initials_of(all) })
 }

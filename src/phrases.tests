@@ -367,7 +367,7 @@ test "the quotation's name is read as it is after \"same as\"" {
 
 test "any other phrase reads the same under a quotation" {
   phrase =
-    each("-1", "+ 1", "+10", "+1 to that", "+1 zoo", "not me too", "the same", "me", "unvote")
+    each("-1", "- 1", "+10", "+1 to that", "+1 zoo", "not me too", "the same", "me", "unvote")
   choices = named(["Zoo", "Lyme Park"])
   members = named(["Ann Lee"])
   author: Member = "Dave Smith"
@@ -556,4 +556,10 @@ test "a minus and a number cast no vote alone, but a dash may lead in to one" (
   for phrase in ["Vote {minus.text} {number}", "{minus.text} {number} May"] {
     expect asked_under("Ann Lee", phrase, [date]) == [:choose(date)]
   }
+}
+
+test "a plus in a choice's name may be written or left out" {
+  phrase = each("Pizza + 10 Pin", "pizza +10 pin", "Pizza 10 Pin", "10 pin")
+  expect asked_in(["Pizza + 10 Pin", "Zoo"], phrase) == [:choose("Pizza + 10 Pin")]
+  expect asked_under("Ann Lee", "+ 1", ["Zoo + 1 Night"]) == [:same_as("Ann Lee")]
 }

@@ -125,7 +125,7 @@ fn parse_member(entry: Str) -> Named {
 pub fn account_key(name: Str) -> Text { unicode.words(unicode.name_key(name)).join(" ") }
 
 // Choices that only differ in punctuation couldn't be told apart in a vote.
-fn choice_key(name: Str) -> Text { words.split(name).join(" ") }
+fn choice_key(name: Str) -> Text { words.split_apart(name).join(" ") }
 
 type Listing { all: List<Named> = [], owners: Map<Text, Text> = Map() }
 

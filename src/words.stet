@@ -2,15 +2,21 @@
 import unicode
 
 // Lower-case words without punctuation or accents, so that "King's Café" is "kings cafe".
-pub fn split(text: Str) -> List<Text> {
+pub fn split(text: Str) -> List<Text> { words_of(with_signs_joined(folded(text))) }
+
+// Like `split`, for a name such as "Pizza + 10 Pin", whose plus may be only punctuation.
+pub fn split_apart(text: Str) -> List<Text> { words_of(folded(text)) }
+
+fn folded(text: Str) -> List<Char> { unicode.nfkd(unicode.fold_full(text)).char_list() }
+
+fn words_of(chars: [Char]) -> List<Text> {
   var spaced = ""
-  chars = unicode.nfkd(unicode.fold_full(text)).char_list()
   for at, c in chars {
     if c == '&' {
       spaced.add(" and ")
     } else if is_sign(chars, at) {
       spaced.add(" {c}")
-    } else if unicode.is_letter(c) or unicode.is_digit(c) {
+    } else if is_letter_or_digit(c) {
       spaced.push_char(unicode.fold_char(c))
     } else if not is_within_word(c) {
       spaced.push(' ')
@@ -20,11 +26,41 @@ pub fn split(text: Str) -> List<Text> {
   spaced.words().map(word => copy word)
 }
 
+fn is_letter_or_digit(c: Char) -> Bool { unicode.is_letter(c) or unicode.is_digit(c) }
+
+// "+ 1" and "➕1" become "+1". A minus is only joined to a number that's alone, since in
+// "Vote - 1 May" it's a dash.
+fn with_signs_joined(chars: [Char]) -> List<Char> {
+  is_alone = is_one_number(chars)
+  var joined = List<Char>()
+  for c in chars {
+    if unicode.is_digit(c) and joined.find_last_where(each => not is_gap(each)) is some(at) {
+      is_plus = joined[at] is '+' | '➕'
+      if is_plus or (is_alone and joined[at] is '-' | '−' | '–' | '➖') {
+        joined.truncate(at)
+        joined.push(if is_plus { '+' } else { '-' })
+      }
+    }
+
+    joined.push(c)
+  }
+
+  joined
+}
+
+fn is_gap(c: Char) -> Bool { c.is_space() or unicode.is_default_ignorable(c) }
+
+fn is_one_number(chars: [Char]) -> Bool {
+  first = chars.find_where(is_letter_or_digit) else return false
+  last = chars.find_last_where(is_letter_or_digit) else return false
+  chars[first..last + 1].all(unicode.is_digit)
+}
+
 // A number keeps its sign, since "+1", "-1" and "£1" aren't choice 1. In "route-1" it's a hyphen.
 fn is_sign(chars: [Char], at: Int) -> Bool {
   if not (chars.get(at + 1) is some(next) and unicode.is_digit(next)) { return false }
   if chars[at] is '-' | '−' | '–' {
-    return not (chars[..at].last() is some(c) and (unicode.is_letter(c) or unicode.is_digit(c)))
+    return not (chars[..at].last() is some(c) and is_letter_or_digit(c))
   }
 
   chars[at] == '+' or unicode.category(chars[at]) is :currency_symbol
