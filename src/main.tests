@@ -854,3 +854,46 @@ test "\"+ 1\" is \"+1\", and \"- 1\" is \"-1\", even if a choice has a 1" with s
     `"- 1" (#4), "+ 1" (#5)`,
   ]
 }
+
+test "\"Cancel my vote\" withdraws, even if a choice is called Cancel" with scenarios {
+  posts = [
+    ("Tom", "[b]Go ahead[/b]"),
+    ("Tom", "[b]Cancel my vote[/b]"),
+    ("Ann", "[b]Cancel[/b]"),
+    ("Raj", "[b]I vote to cancel[/b]"),
+    ("Sue", "[b]Cancel gets my vote[/b]"),
+    ("Joe", "[b]Go ahead[/b]"),
+    ("Joe", "[b]Cancel vote[/b]"),
+  ]
+  listed = "choice: Go ahead\nchoice: Cancel"
+  expect tally_lines_in(listed, posts) == [
+    "[b]Cancel: 3 votes[/b] - Ann (#3), Raj (#4), Sue (#5)",
+    "[b]Go ahead: 1 vote[/b] - Joe (#6)",
+    "In the lead: Cancel, with 3 of 4 votes.",
+    "[u]Withdrawn[/u]",
+    "Tom (#2)",
+    "[u]Unclear votes[/u]",
+    `Joe (#7) "Cancel vote": doesn't plainly name one choice. The vote for Go ahead in #6 stands.`,
+  ]
+}
+
+test "\"Withdraw my vote\" withdraws beside the nickname Withdraw, in a ruling too" with scenarios {
+  posts = [
+    ("Tom", "[b]Stay in[/b]"),
+    ("Tom", "[b]I withdraw my vote[/b]"),
+    ("Ann", "[b]I vote to withdraw[/b]"),
+    ("Raj", "[b]Stay in[/b]"),
+    ("Raj", "Forget [i]mine[/i]."),
+  ]
+  listed = "choice: Stay in\nchoice: Leave the league = Withdraw\ncount: #5 Raj = Withdraw my vote"
+  expect tally_lines_in(listed, posts) == [
+    "[b]Leave the league: 1 vote[/b] - Ann (#3)",
+    "[b]Stay in: 0 votes[/b]",
+    "In the lead: Leave the league, with 1 of 1 vote.",
+    "[u]Organiser's rulings[/u]",
+    "Raj (#5): counted as a withdrawal.",
+    `Without these rulings: "Tied: Stay in and Leave the league, each with 1 of 2 votes."`,
+    "[u]Withdrawn[/u]",
+    "Tom (#2), Raj (#5, ruled)",
+  ]
+}
