@@ -5,7 +5,7 @@ pub const poll_text = """
   deadline: 2027-03-12 20:30
   choice: Chester Zoo = A
   choice: Lyme Park = Pemberley
-  choice: Tatton Park
+  choice: Tatton Park = Cancel
   member: Ann Lee = @Nan
   member: Robert = Bob, @rob52
   """
@@ -84,7 +84,7 @@ fn Request.written(self) -> Text {
     :vote(outing) => "Vote: {outing.short_name}"
     :same_as(other) => "same as {other.written()}"
     :same_as_nobody => "same as above"
-    :withdraw(none) => "unvote"
+    :withdraw(none) => "Cancel my vote"
     :withdraw(some(outing)) => "unvote {outing.short_name}"
     :ambiguous => "the park"
     :refusal(refusal) => refusal.written

@@ -563,3 +563,30 @@ test "a plus in a choice's name may be written or left out" {
   expect asked_in(["Pizza + 10 Pin", "Zoo"], phrase) == [:choose("Pizza + 10 Pin")]
   expect asked_under("Ann Lee", "+ 1", ["Zoo + 1 Night"]) == [:same_as("Ann Lee")]
 }
+
+const withdrawing_words: List<Text> = words.split("""
+  unvote unvoting withdraw withdrawing withdrawn retract abstain abstaining cancel remove
+  """)
+
+// Where the phrase opens with a withdrawal of its own, the word names what's given up.
+test "a word for withdrawing, straight before \"vote\", reads as it does in any other poll" (
+  before: Pieces,
+  is_mine: Bool,
+  after: Pieces,
+) {
+  outings = ["Zoo", "Lyme Park", "Tatton Park"]
+  start = text_of(before.filter(piece => piece is not :unvote | :withdraw))
+  for word in withdrawing_words {
+    phrase = "{start} {word} {if is_mine { "my vote" } else { "vote" }} {text_of(after)}"
+    if words.split(text_of(after)).has(word) { continue }
+    expect (phrase, asked_in(outings + [word], phrase)) == (phrase, asked_in(outings, phrase))
+  }
+}
+
+test "a word for withdrawing still votes for its choice anywhere else" {
+  word = withdrawing_words[each(0..withdrawing_words.size)]
+  outings = [word[..], "Zoo"]
+  for phrase in ["{word}", "I vote to {word}", "{word} gets my vote", "My vote: {word}, please"] {
+    expect asked_in(outings, phrase) == [:choose(word)]
+  }
+}
