@@ -40,6 +40,7 @@
 - A post takes effect whole or not at all. It may withdraw and then vote, or give the same choice twice, as in "Zoo, same as Ann". Voting and then withdrawing is unclear. So is putting two different choices in bold: the last one doesn't win.
 - A member who repeats their vote is listed with the later post.
 - A withdrawal that names a choice is unclear unless that's the member's live vote. One that names none is listed even if they had no vote. "Withdraw vote: Zoo" and "Unvote, my vote: Zoo" name the choice that's given up, while "Unvote, vote: Zoo" and "Withdraw and vote Zoo" vote for it. A phrase that gives up a choice and votes for it too is unclear.
+- A word for withdrawing that's also a choice's name or nickname isn't that choice straight before "my vote" or "vote", in a post or a ruling. So beside a choice Cancel, "Cancel my vote" withdraws and "Cancel vote" is unclear, as in any poll, while "Cancel gets my vote" votes. A "vote" that begins a new request doesn't count, so "Unvote Cancel, vote Go ahead" changes the vote.
 - "Same as" can name anyone else who is listed or has already posted. A whole word of a name beats the start of one, so "Ann" is Ann Lee before Anne Roy. It's unclear if that member has no live vote, or if the name fits only the author best, as when the account "Dave" writes "same as Dave".
 - Under a quotation, "+1", "same", "same here" or "me too", as a whole bold phrase, is "same as" the name in the tag of the nearest quotation above it. With none above it, or as a ruling's words, it isn't. A phrase that fits a choice names that choice instead, and one that fits several is ambiguous.
 - Of nested quotations, a "+1" goes with the outermost. If the nearest quotation begins in a strikeout, or has lost its opening tag, it names nobody, and the "+1" is unclear. Bold that runs across a quotation stands where its first word does.

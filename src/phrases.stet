@@ -177,7 +177,9 @@ fn Clause.name_span(self, context: Context) -> (Int, Int)? {
 
 fn clauses_in(all: [Text], context: Context) -> List<Clause> {
   // A choice may be called "Same as last year".
-  if not context.choices.in_full(all).is_empty() { return [Clause { act: :choose, words: all }] }
+  if not context.choices.in_full(all).is_empty() and not passes_for_choice(all, context) {
+    return [Clause { act: :choose, words: all }]
+  }
 
   if cut_withdrawal(all, context) is some((opening, rest)) {
     // "Unvote Zoo, vote Lyme" asks for two things, but "withdraw my vote for Zoo" only for one.
@@ -232,9 +234,23 @@ fn names_nothing(all: [Text], context: Context) -> Bool {
 fn cut_withdrawal(all: [Text], context: Context) -> ([Text], [Text])? {
   rest = words.without_lead_in(all)
   opening = try withdrawals.first_where(phrase => rest.first_items(phrase.size) == phrase)
-  end = all.size - rest.size + opening.size
+  end = all.size - rest.size + if is_about_vote(rest) { 0 } else { opening.size }
   if all[..end].any(word => context.choices.is_name(word)) { return none }
   (rest[..opening.size], rest[opening.size..])
+}
+
+// These words begin as "cancel my vote" or "withdraw vote" does, so the first one isn't a choice.
+fn is_about_vote(rest: [Text]) -> Bool {
+  rest is [_, "vote", ..] | [_, "my", "vote", ..]
+    and withdrawals.any(opening => opening is [_] | [_, "my", "vote"] and opening[0] == rest[0])
+}
+
+// "Cancel my vote" looks like the choice Cancel and a sign-off.
+fn passes_for_choice(all: [Text], context: Context) -> Bool {
+  rest = words.without_lead_in(all)
+  if not is_about_vote(rest) or words.without_sign_off(rest).size > 1 { return false }
+  named = context.choices.in_full(rest[..1])
+  not named.is_empty() and context.choices.in_full(all) == named
 }
 
 fn second_vote(opening: [Text], rest: [Text], context: Context) -> Int? {
@@ -268,6 +284,7 @@ fn find_same_as(all: [Text]) -> Int? {
 }
 
 fn choose(name: [Text], context: Context) -> Request {
+  if passes_for_choice(name, context) { return :unclear(:not_understood) }
   match context.choices.choices_for(name) {
     [] => :unclear(:not_understood)
     [choice] => :choose(choice)

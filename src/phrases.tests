@@ -578,7 +578,9 @@ test "a word for withdrawing, straight before \"vote\", reads as it does in any 
   start = text_of(before.filter(piece => piece is not :unvote | :withdraw))
   for word in withdrawing_words {
     phrase = "{start} {word} {if is_mine { "my vote" } else { "vote" }} {text_of(after)}"
-    if words.split(text_of(after)).has(word) { continue }
+
+    // A later "withdraw" rightly names the choice Withdraw, or is short for Withdrawn.
+    if after.any(piece => word.starts_with(piece.text)) { continue }
     expect (phrase, asked_in(outings + [word], phrase)) == (phrase, asked_in(outings, phrase))
   }
 }
@@ -589,4 +591,14 @@ test "a word for withdrawing still votes for its choice anywhere else" {
   for phrase in ["{word}", "I vote to {word}", "{word} gets my vote", "My vote: {word}, please"] {
     expect asked_in(outings, phrase) == [:choose(word)]
   }
+}
+
+test "a vote for Cancel can be given up or made anew, and a longer name is still read whole" {
+  outings = ["Cancel", "Go ahead", "Don't cancel", "Cancel vote of thanks"]
+  expect asked_in(outings, "Cancel my vote for Cancel") == [:withdraw("Cancel")]
+  expect asked_in(outings, "Cancel my vote, vote Cancel") == [:withdraw(none), :choose("Cancel")]
+  expect asked_in(outings, "Unvote Cancel, vote Go ahead")
+    == [:withdraw("Cancel"), :choose("Go ahead")]
+  expect asked_in(outings, "Don't cancel, my vote") == [:choose("Don't cancel")]
+  expect asked_in(outings, "Cancel vote of thanks") == [:choose("Cancel vote of thanks")]
 }
