@@ -897,3 +897,30 @@ test "\"Withdraw my vote\" withdraws beside the nickname Withdraw, in a ruling t
     "Tom (#2), Raj (#5, ruled)",
   ]
 }
+
+test "a \"+1\" after a withdrawal in one phrase is unclear under a quotation" with scenarios {
+  posts = [
+    ("Ann", "[b]Lyme[/b]"),
+    ("Tom", "[b]Tatton[/b]"),
+    ("Tom", "[quote=Ann][b]Lyme[/b][/quote]\n  [b]Unvote[/b] [b]+1[/b]"),
+    ("Raj", "[quote=Ann][b]Lyme[/b][/quote]\n  [b]Unvote, vote +1[/b]"),
+    ("Sue", "[quote=Ann][b]Lyme[/b][/quote]\n  [b]Unvote[/b]\n  [b]+1[/b]"),
+    ("Joe", "[b]Zoo[/b]"),
+    ("Joe", "[quote=Ann][b]Lyme[/b][/quote]\n  [b]Withdraw me too[/b]"),
+    ("Kim", "[b]Zoo[/b]"),
+    ("Kim", "[b]Unvote +1[/b]"),
+  ]
+  listed = "choice: Chester Zoo\nchoice: Lyme Park\nchoice: Tatton Park"
+  expect tally_lines_in(listed, posts) == [
+    "[b]Lyme Park: 2 votes[/b] - Ann (#1), Sue (#5, same as Ann)",
+    "[b]Tatton Park: 1 vote[/b] - Tom (#2)",
+    "[b]Chester Zoo: 0 votes[/b]",
+    "In the lead: Lyme Park, with 2 of 3 votes.",
+    "[u]Withdrawn[/u]",
+    "Joe (#7), Kim (#9)",
+    "[u]Unclear votes[/u]",
+    `Tom (#3) "Unvote +1": doesn't plainly name one choice. `
+      + "The vote for Tatton Park in #2 stands.",
+    `Raj (#4) "Unvote, vote +1": doesn't plainly name one choice. No vote is counted.`,
+  ]
+}
