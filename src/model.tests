@@ -56,6 +56,7 @@ table Agreement | written: Str {
   same_here     | "Same here."
   me_too        | "Me too!"
   question      | "+1?"
+  after_unvote  | "Unvote, vote +1"
 }
 
 type Form = bare | in_quotes | nameless | with_post_number | struck_out
@@ -106,7 +107,7 @@ fn Reply.written(self, quoted: Str) -> Text {
 
 // The request that it comes to.
 fn Reply.meaning(self) -> Request {
-  if @agreement is :question { return :refusal(:question) }
+  if @agreement is :question | :after_unvote { return :refusal(:question) }
   if @form is :bare | :in_quotes { :same_as(@to) } else { :same_as_nobody }
 }
 

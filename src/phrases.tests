@@ -602,3 +602,21 @@ test "a vote for Cancel can be given up or made anew, and a longer name is still
   expect asked_in(outings, "Don't cancel, my vote") == [:choose("Don't cancel")]
   expect asked_in(outings, "Cancel vote of thanks") == [:choose("Cancel vote of thanks")]
 }
+
+test "under a quotation, a \"+1\" after a withdrawal is unclear unless a choice goes with it" (
+  before: List<Filler>,
+  between: Pieces,
+  plus: Plus,
+  after: Pieces,
+) {
+  start = before.map(each => each.name).join(" ")
+  for opening in withdrawals {
+    phrase = "{start} {opening.join(" ")} {text_of(between)} {plus.text}1 {text_of(after)}"
+    found = asked_under("Ann Lee", phrase)
+    if (between + after).any(piece => piece is :zoo | :lyme | :park) {
+      expect found == asked_in(["Zoo", "Lyme Park"], phrase)
+    } else {
+      expect found.has(:unclear(:not_understood))
+    }
+  }
+}
