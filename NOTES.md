@@ -43,6 +43,7 @@
 - A word for withdrawing that's also a choice's name or nickname isn't that choice straight before "my vote" or "vote", in a post or a ruling. So beside a choice Cancel, "Cancel my vote" withdraws and "Cancel vote" is unclear, as in any poll, while "Cancel gets my vote" votes. A "vote" that begins a new request doesn't count, so "Unvote Cancel, vote Go ahead" changes the vote.
 - "Same as" can name anyone else who is listed or has already posted. A whole word of a name beats the start of one, so "Ann" is Ann Lee before Anne Roy. It's unclear if that member has no live vote, or if the name fits only the author best, as when the account "Dave" writes "same as Dave".
 - Under a quotation, "+1", "same", "same here" or "me too", as a whole bold phrase, is "same as" the name in the tag of the nearest quotation above it. With none above it, or as a ruling's words, it isn't. A phrase that fits a choice names that choice instead, and one that fits several is ambiguous.
+- Under a quotation, a phrase that withdraws and then has "+1" and no choice is unclear, as `[b]Unvote[/b] [b]+1[/b]` is. A line break between those two stretches makes them two phrases, so that the "+1" copies, but one inside a single stretch doesn't. "+1, unvote" and "Withdraw me too" only withdraw.
 - Of nested quotations, a "+1" goes with the outermost. If the nearest quotation begins in a strikeout, or has lost its opening tag, it names nobody, and the "+1" is unclear. Bold that runs across a quotation stands where its first word does.
 - Only `[quote=Ann Lee]` and `[quote="Ann Lee"]` name a member. A name can't hold `"`, and it needs the double quotation marks if it holds `;` or a square bracket. So `[quote=Ann;12]` names nobody, and nor does `[quote='Ann']`.
 - `[strong]` is bold, `[strike]` and `[del]` strike out, and `[noparse]` is code. Code ends only at a closing tag of its own name, and other tags in it do nothing. Tags such as `[i]`, `[color]` and `[spoiler]` are ignored.

@@ -136,8 +136,9 @@ Once the **rulings** have been accepted, this is proved of them:
   choice or says "unvote", that's how they end, whatever the rulings are.
 
 Once a **"+1"**, "same", "same here" or "me too" has been found under a quotation, its post is proved
-to count as a vote or to be among the unclear posts, if it's in time and isn't ruled on. Any other
-phrase, taken alone, is proved to mean the same there as anywhere else.
+to count as a vote or to be among the unclear posts, if it's in time and isn't ruled on. A phrase
+that would only withdraw, and then has a "+1", is proved to be unclear there. Any other phrase,
+taken alone, is proved to mean the same there as anywhere else.
 
 **Quotations, strikeouts and code** are proved once a post has been split into tags and text.
 - Adding, removing or changing the words inside them never changes the tally, however the tags nest,

@@ -39,15 +39,25 @@ pub fn Quotation.requests(edit self, phrase: Str, context: Context) -> List<Requ
     if request is :choose(choice) { context.choices.has(choice) }
   }
 
-  // Agreeing is never taken for emphasis or a withdrawal, and nothing else is read differently.
+  // Agreeing is never taken for emphasis or a withdrawal, and a "+1" is never lost after a bare
+  // withdrawal. Nothing else is read differently.
   claim if agrees(words.split(phrase)) {
     result is [:choose(_) | :same_as(_) | :unclear(_)]
+  } else if requests(phrase, context) is [:withdraw(none)]
+      and words.without_lead_in(words.split(phrase)).has("+1") {
+    result is [:unclear(:not_understood)]
   } else {
     result == requests(phrase, context)
   }
 
   all = words.split(phrase)
   found = read_phrase(phrase, all, clauses_in(all, context), context)
+
+  // "Unvote, +1" may be agreeing, or taking back a "+1".
+  if found is [:withdraw(none)] and words.without_lead_in(all).has("+1") {
+    return [:unclear(:not_understood)]
+  }
+
   names_a_choice = found is [:choose(_) | :unclear(:ambiguous(_))]
   if names_a_choice or not is_agreeing(all) { return found }
   if is_doubting(phrase, "") { return [:unclear(:not_understood)] }

@@ -366,8 +366,19 @@ test "the quotation's name is read as it is after \"same as\"" {
 }
 
 test "any other phrase reads the same under a quotation" {
-  phrase =
-    each("-1", "- 1", "+10", "+1 to that", "+1 zoo", "not me too", "the same", "me", "unvote")
+  phrase = each(
+    "-1",
+    "- 1",
+    "+10",
+    "+1 to that",
+    "+1 zoo",
+    "not me too",
+    "the same",
+    "me",
+    "unvote",
+    "+1, unvote",
+    "withdraw me too",
+  )
   choices = named(["Zoo", "Lyme Park"])
   members = named(["Ann Lee"])
   author: Member = "Dave Smith"
