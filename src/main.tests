@@ -924,3 +924,24 @@ test "a \"+1\" after a withdrawal in one phrase is unclear under a quotation" wi
     `Raj (#4) "Unvote, vote +1": doesn't plainly name one choice. No vote is counted.`,
   ]
 }
+
+test "a post is unclear if tags in its quotations cover or uncover its own bold" with scenarios {
+  posts = [
+    ("Tom", "[b]Zoo[/b]"),
+    ("Tom", "[s]no [quote]x[/s][/quote] [b]Lyme[/b] [quote][s]y[/quote] [/s]"),
+    ("Ann", "[quote][code]a[/quote] [b]Lyme[/b] [quote]b[/code][/quote]"),
+    ("Raj", "[quote=Tom][code]x[/quote] [b]+1[/b] [quote=Tom]y[/code][/quote]"),
+    ("Sue", "[quote=Ann]Write [code][quote=Jo]x[/quote] [b]+1[/b][/code][/quote] [b]Zoo[/b]"),
+  ]
+  listed = "choice: Chester Zoo\nchoice: Lyme Park\nchoice: Tatton Park"
+  expect tally_lines_in(listed, posts) == [
+    "[b]Chester Zoo: 2 votes[/b] - Tom (#1), Sue (#5)",
+    "[b]Lyme Park: 0 votes[/b]",
+    "[b]Tatton Park: 0 votes[/b]",
+    "In the lead: Chester Zoo, with 2 of 2 votes.",
+    "[u]Unclear votes[/u]",
+    "Tom (#2): the post's tags don't pair up. The vote for Chester Zoo in #1 stands.",
+    "Ann (#3): the post's tags don't pair up. No vote is counted.",
+    "Raj (#4): the post's tags don't pair up. No vote is counted.",
+  ]
+}
