@@ -47,17 +47,18 @@ fn Depths.pass(edit self, token: Token) {
 pub fn find(post: Str) -> Bold {
   spec tokens = tokenize(post)
 
-  // Where the author's own tags make text bold and don't strike it out, it's read or reported.
+  // Bold outside quotations and code is struck out just where the author's own tags say, or else
+  // the post is reported.
   claim every at in 0..=tokens.size {
-    if is_lost(tokens[..at]) { result.is_broken }
+    if is_overridden(tokens[..at]) { result.is_broken }
   }
 
   prove every at in 0..=tokens.size {
     spec kept = uncovered(tokens[..at])
     kept.size <= uncovered(tokens).size
-      and is_lost(tokens[..at]) == is_lost(uncovered(tokens)[..kept.size])
+      and is_overridden(tokens[..at]) == is_overridden(uncovered(tokens)[..kept.size])
   } by {
-    loss_is_kept(tokens, at)
+    override_is_kept(tokens, at)
   }
 
   read_bold(own_tokens(tokenize(post)))
@@ -85,13 +86,12 @@ spec fn unquoted(tokens: [Token]) -> [Token] {
   if is_quoted(before) { unquoted(before) } else { unquoted(before) + [last] }
 }
 
-spec fn is_own_bold(before: [Token]) -> Bool {
+// The author's bold is covered though their own tags don't strike it out, or the other way around.
+spec fn is_overridden(before: [Token]) -> Bool {
   not is_quoted(before)
     and is_inside(unquoted(before), :bold)
-    and not is_inside(unquoted(before), :strike)
+    and is_inside(unquoted(before), :strike) != is_covered(before)
 }
-
-spec fn is_lost(before: [Token]) -> Bool { is_own_bold(before) and is_covered(before) }
 
 // Every tag, and the text and the quotations' names that aren't quoted, struck out or code.
 pub spec fn uncovered(tokens: [Token]) -> [Token] {
@@ -205,7 +205,7 @@ fn is_broken(tokens: [Token]) -> Bool {
 // A strikeout that began in a quotation runs on past its end, over the author's own bold. Where
 // there's doubt about which strikeout a [/s] closed, either reading is enough.
 fn has_bold_in_quoted_strikeout(tokens: [Token]) -> Bool {
-  claim result or every at in 0..=tokens.size { not is_lost(tokens[..at]) }
+  claim result or every at in 0..=tokens.size { not is_overridden(tokens[..at]) }
 
   var depths = Depths {}
   var own_strikeouts = 0    // how many are open, going by just the tags outside quotations
@@ -216,7 +216,7 @@ fn has_bold_in_quoted_strikeout(tokens: [Token]) -> Bool {
     invariant depths.code == depth(tokens[..position], :code)
     invariant depths.bold == depth(unquoted(tokens[..position]), :bold)
     invariant own_strikeouts == depth(unquoted(tokens[..position]), :strike)
-    invariant every at in 0..=position { not is_lost(tokens[..at]) }
+    invariant every at in 0..=position { not is_overridden(tokens[..at]) }
 
     if token is :open(:strike) and not depths.is_quoted() {
       own_strikeouts += 1
@@ -236,7 +236,7 @@ fn has_bold_in_quoted_strikeout(tokens: [Token]) -> Bool {
     prove depths.strike == depth(passed, :strike)
     prove depths.bold == depth(unquoted(passed), :bold)
     prove own_strikeouts == depth(unquoted(passed), :strike)
-    prove not is_lost(passed)
+    prove not is_overridden(passed)
   }
 
   false

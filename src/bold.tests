@@ -155,14 +155,21 @@ test "anything that shows between two stretches of bold keeps them apart" {
 }
 
 // A reply whose own tags pair up. Its quotations were cut anywhere, so theirs needn't.
-type Reply = vote(u8) | quoted(Cut) | struck(List<Reply>)
+type Reply = vote(u8) | quoted(Cut) | struck(List<Reply>) | code(List<Reply>)
 
-table Cut | text: Str {
-  start   | "[s]It's shut."
-  end     | "So is the cafe.[/s]"
-  whole   | "[s][b]Zoo[/b][/s]"
-  between | "shut.[/s] Try [s][b]the"
-  nested  | "[quote][del]It's shut.[/quote]"
+table Cut     | text: Str                                  | is_whole: Bool {
+  start       | "[s]It's shut."                            | false
+  end         | "So is the cafe.[/s]"                      | false
+  whole       | "[s][b]Zoo[/b][/s]"                        | true
+  between     | "shut.[/s] Try [s][b]the"                  | false
+  nested      | "[quote][del]It's shut.[/quote]"           | false
+  code_start  | "[code]It's shut."                         | false
+  code_end    | "So is the cafe.[/code]"                   | false
+  other_start | "[noparse]It's shut."                      | false
+  other_end   | "So is the cafe.[/noparse]"                | false
+  inner_start | "[quote][code]It's shut.[/quote]"          | false
+  inner_end   | "[quote]So is the cafe.[/code][/quote]"    | false
+  code_shown  | "[code][quote]x[/quote] [b]Zoo[/b][/code]" | true
 }
 
 fn reply_text(parts: [Reply]) -> Text {
@@ -171,16 +178,45 @@ fn reply_text(parts: [Reply]) -> Text {
       :vote(number) => "[b]w{number}[/b],"
       :quoted(cut) => "[quote]{cut.text}[/quote]"
       :struck(inner) => "[s]{reply_text(inner)}[/s]"
+      :code(inner) => "[code]{reply_text(inner)}[/code]"
     })
     .join("")
 }
 
-test "whatever is struck out in the quotations, a reply keeps its own bold or is broken" (
+fn has_only_whole_quotations(parts: [Reply]) -> Bool {
+  parts.all(part => match part {
+    :vote(_) => true
+    :quoted(cut) => cut.is_whole
+    :struck(inner) | :code(inner) => has_only_whole_quotations(inner)
+  })
+}
+
+// The reply gives just the votes that its own tags leave standing. Only a cut quotation excuses it.
+fn check_reply(parts: [Reply]) {
+  post = reply_text(parts)
+  bold = find(post)
+  if bold.is_broken and not has_only_whole_quotations(parts) { return }
+
+  own = parts.filter_map(part => if part is :vote(number) { some("w{number}") } else { none })
+  expect (post, bold.is_broken, bold.phrases().filter(each => each.starts_with("w")))
+    == (post, false, own)
+}
+
+test "whatever its quotations hold, a reply has just its own bold or is broken" (
   parts: List<Reply>,
 ) {
-  bold = find(reply_text(parts))
-  for part in parts {
-    if part is :vote(number) { expect bold.is_broken or bold.phrases().has("w{number}") }
+  check_reply(parts)
+}
+
+test "no four quotations around a vote can hide it, or uncover it, without breaking the post" {
+  (first, last) = (Reply.quoted(each(Cut.all)), Reply.quoted(each(Cut.all)))
+  for above in Cut.all {
+    for below in Cut.all {
+      middle: List<Reply> = [:quoted(above), :vote(1), :quoted(below)]
+      check_reply([first] + middle + [last])
+      check_reply([first, :struck(middle), last])
+      check_reply([first, :code(middle), last])
+    }
   }
 }
 

@@ -65,7 +65,18 @@ type Form = bare | in_quotes | nameless | with_post_number | struck_out
 data Reply { to: Name, form: Form, agreement: Agreement }
 
 type Cover = quote | strike | nested
-type Aside = nothing | chat | emphasis | stray_tag | split_strikeout
+
+table Aside       | is_broken: Bool {
+  nothing         | false
+  chat            | false
+  emphasis        | false
+  shown_quotation | false
+  stray_tag       | true
+  split_strikeout | true
+  ended_strikeout | true
+  split_code      | true
+}
+
 type Lateness = Int where -3 <= it <= 1
 
 // `decoy` is another request in the same post, which is quoted or struck out. A reply follows the
@@ -148,6 +159,9 @@ pub fn thread_text(posts: [Post]) -> Text {
       :emphasis => "[b]Brilliant[/b]"
       :stray_tag => "[b]"
       :split_strikeout => "[quote][s]Shut.[/quote] [b]Lyme[/b] [quote]Sorry.[/s][/quote]"
+      :ended_strikeout => "[s][quote]Shut.[/s][/quote] [b]Lyme[/b] [quote][s]Sorry.[/quote][/s]"
+      :split_code => "[quote][code]Shut.[/quote] [b]Lyme[/b] [quote]Sorry.[/code][/quote]"
+      :shown_quotation => "[quote][code][quote]Shut.[/quote] [b]Lyme[/b][/code][/quote]"
     }
 
     own = post.requests.map(request => "{covered} [b]{request.written()}[/b] ").join("")
@@ -234,7 +248,7 @@ fn Club.wanted(self, request: Request, author: Person) -> Outing? {
 
 // Why the post is unclear, if it is.
 fn Club.doubt(self, post: Post) -> Text? {
-  if post.aside is :stray_tag | :split_strikeout { return "the post's tags don't pair up" }
+  if post.aside.is_broken { return "the post's tags don't pair up" }
 
   author = post.author.person
   for at, request in post.asked() {
@@ -362,7 +376,7 @@ fn Club.ruling_entry(self, post: Post, ruling: Ruling, credit: Str) -> Entry {
   author = post.author.person
   var excerpts = post.excerpts()
   if post.aside is :emphasis { excerpts.push(" \"Brilliant\"") }
-  if post.aside is :stray_tag | :split_strikeout { excerpts.clear() }
+  if post.aside.is_broken { excerpts.clear() }
 
   effect: Text = match (ruling.request, @outing_of(author)) {
     (none, _) => "ignored"
@@ -400,7 +414,7 @@ fn follow(posts: [Post], rulings: Rulings) -> (Club, Text) {
     }
 
     credit = "{club.name(author)} (#{number})"
-    is_broken = post.aside is :stray_tag | :split_strikeout
+    is_broken = post.aside.is_broken
     if post.minutes_late > 0 {
       if is_broken or not post.asked().is_empty() { late.push(credit) }
     } else {

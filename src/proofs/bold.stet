@@ -58,13 +58,13 @@ spec fn depth(tokens: [Token], tag: Tag) -> Int {
   max(depth(tokens[..tokens.size - 1], tag) + surplus([last], tag), 0)
 }
 
-// Bold that's lost at some point of a post is lost at the same point of the author's own part.
-proof fn loss_is_kept(tokens: [Token], at: Int) {
+// Bold that's overridden at some point of a post is so at the same point of the author's own part.
+proof fn override_is_kept(tokens: [Token], at: Int) {
   require 0 <= at <= tokens.size
 
   spec kept = uncovered(tokens[..at])
   claim kept.size <= uncovered(tokens).size
-  claim is_lost(tokens[..at]) == is_lost(uncovered(tokens)[..kept.size])
+  claim is_overridden(tokens[..at]) == is_overridden(uncovered(tokens)[..kept.size])
 
   uncovered_keeps_depths(tokens[..at])
 }
