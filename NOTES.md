@@ -12,12 +12,13 @@
 6. Posting the tally in the thread never casts a vote.
 7. Only a post from one of my own accounts changes my vote, whatever nicknames I have.
 8. However many of my listed accounts I post from, I have at most one live vote.
-9. A strikeout that began in something I quoted never hides my own bold vote without the tally listing my post.
+9. Strikeout or code tags in what I quote never hide my own vote without the tally listing my post.
 10. Every ruling is shown in the tally, so the organiser never changes my vote unseen.
 11. No ruling on an earlier post beats my later clear vote or withdrawal, and none makes a late post count. Whether it's clear is judged in the thread as ruled.
 12. The verdict "without these rulings" is just what the same thread gives with none.
 13. If my "+1" under a quotation is in time but can't be counted, the tally lists my post.
 14. A phrase that offers two choices never votes for either, even if one is called A, Yes or AM.
+15. Bold that my own tags strike out never votes, whatever I quote.
 
 ## Other rules
 - The thread is a text file with a heading for each post and the post's text indented below it. The indent stops a member from forging a heading.
@@ -50,7 +51,8 @@
 - Only `[quote]` and the tags above quote or strike out. Bold in quotation marks, after a leading ">", between `~~` or in another tag, such as `[strikethrough]` or `[blockquote]`, votes.
 - Stretches of bold with only spaces between them are read as one, so `[b]Unvote[/b] [b]Zoo[/b]` gives up the zoo. A line break or anything else between them keeps them apart.
 - A tag never reaches into the next post. A post is unclear if it leaves bold open, has a `[/b]` before any `[b]`, has bold after a quotation, strikeout or code that never closes, or has bold before the end of one that never opened.
-- A strikeout that began in a quotation runs on to its `[/s]`. While it's open, bold outside every quotation and all code makes the post unclear, even if that bold has no words there. A `[/s]` closes the latest strikeout, but the post is also unclear if its bold is struck out and wouldn't be by the author's tags alone.
+- A strikeout that began in a quotation runs on to its `[/s]`. While it's open, bold outside every quotation and all code makes the post unclear, even if that bold has no words there. A `[/s]` closes the latest strikeout, but the post is also unclear if its bold is struck out and wouldn't be by the author's tags alone, or the other way around.
+- Likewise a post is unclear if code that begins or ends in a quotation changes which of the author's bold counts, even if that bold has no words there. For this a `[/quote]` in code ends its quotation, so quoted code that shows one without its `[quote]` and then has bold is unclear. It's harmless to show a whole quotation in code, or a lone `[quote]` or `[/quote]` that can't pair with the tags after that code. A `[quote]` in one stretch of the author's own code and a `[/quote]` in the next are no quotation.
 - A ruling replaces all that its post holds, even a clear vote or broken tags. The post keeps its author, place and time, so a later "same as" copies the ruled choice. The words of a `count:` are read as one bold phrase of that author's, and tags in them are only text.
 - If a ruling makes a later post unclear, the tally lists that post, and the organiser can rule on it too. So if Ann's "Zoo" is counted for Lyme, her later "Unvote zoo" is unclear, and Lyme stands.
 - In a ruling, the note begins at the first `;`, and the name of a `count:` ends at the first `=`. An account is written without the `@` that lists it. To rule on an account that has `;` or `=` in its name, list it as a member's `@` account, and use the member's name.

@@ -143,10 +143,11 @@ taken alone, is proved to mean the same there as anywhere else.
 **Quotations, strikeouts and code** are proved once a post has been split into tags and text.
 - Adding, removing or changing the words inside them never changes the tally, however the tags nest,
   overlap or fail to close. The proof doesn't cover whether a ruling is refused.
-- That's true only of words. A stray tag inside a quotation can make the post unclear, or even hide
-  or uncover a vote with no warning. And the name in a quotation's tag decides whom a "+1" copies.
-- If a strikeout from a quotation covers bold that the author didn't strike out, the post's tags are
-  found to be broken. That the tally then lists the post is tested.
+- That's true only of words. A stray tag inside a quotation can make the post unclear, and the name
+  in a quotation's tag decides whom a "+1" copies.
+- If strikeout tags in a quotation cover bold that the author didn't strike out, or uncover bold
+  that they did, the post's tags are found to be broken. That the tally then lists the post is
+  tested. Finding the same of code tags, or of a strikeout whose tags they hide, is only tested.
 
 **The tally's text** is proved to be one `[quote]` with no tags inside but `[b]` and `[u]`, whatever
 the title, the names, the notes and the posts hold. That it then casts no vote when it's posted is

@@ -127,7 +127,7 @@ fn own_tokens(tokens: [Token]) -> List<Token> {
 fn read_bold(own: [Token]) -> Bold {
   Bold {
     passages: passages_in(own),
-    is_broken: is_broken(own) or has_bold_in_quoted_strikeout(own),
+    is_broken: is_broken(own) or is_overridden_by_strikeout(own) or is_overridden_by_code(own),
   }
 }
 
@@ -137,7 +137,7 @@ fn passages_in(own: [Token]) -> List<Passage> {
   var phrase = Phrase {}, name = "", depths = Depths {}
   for token in own {
     match token {
-      :open(:bold) | :close(:bold) => {}
+      :open(:bold) | :close(:bold) | :shown_open(_) | :shown_close(_) => {}
       :name(given) => name = given
       :text(text) if depths.bold > 0 or is_gap(text) => phrase.add(text, passages.size - 1)
       // A space stands for whatever was left out, so that the words around it don't join.
@@ -192,7 +192,7 @@ fn is_broken(tokens: [Token]) -> Bool {
       // Bold that's already open carries on into a strikeout, and out of one.
       :open(_) => if depths.bold > 0 { is_hiding_bold = true }
       :text(_) => if depths.bold > 0 { has_own_bold = true }
-      :name(_) => {}
+      :name(_) | :shown_open(_) | :shown_close(_) => {}
     }
 
     depths.pass(token)
@@ -202,9 +202,10 @@ fn is_broken(tokens: [Token]) -> Bool {
   depths.bold > 0 or is_hiding_bold
 }
 
-// A strikeout that began in a quotation runs on past its end, over the author's own bold. Where
-// there's doubt about which strikeout a [/s] closed, either reading is enough.
-fn has_bold_in_quoted_strikeout(tokens: [Token]) -> Bool {
+// A strikeout that began in a quotation runs on past its end, over the author's own bold, or a
+// quoted [/s] ends the author's own. Where there's doubt about which strikeout a [/s] closed,
+// either reading is enough.
+fn is_overridden_by_strikeout(tokens: [Token]) -> Bool {
   claim result or every at in 0..=tokens.size { not is_overridden(tokens[..at]) }
 
   var depths = Depths {}
@@ -227,8 +228,9 @@ fn has_bold_in_quoted_strikeout(tokens: [Token]) -> Bool {
 
     depths.pass(token)
     outer_strikeouts = min(outer_strikeouts, depths.strike)
-    if depths.bold > 0 and depths.strike > 0 and not depths.is_quoted() {
-      if own_strikeouts == 0 or outer_strikeouts < depths.strike { return true }
+    if depths.bold > 0 and not depths.is_quoted() {
+      if (own_strikeouts > 0) != (depths.strike > 0) { return true }
+      if outer_strikeouts < depths.strike { return true }
     }
 
     spec passed = tokens[..position + 1]
@@ -240,4 +242,66 @@ fn has_bold_in_quoted_strikeout(tokens: [Token]) -> Bool {
   }
 
   false
+}
+
+// Code hides the quotation tags in it, so code that begins or ends in a quotation can swallow the
+// author's own text, or let it out of their own code. This follows the author's tags alone, taking
+// each quotation to end at its [/quote] even in code, and compares the two readings.
+fn is_overridden_by_code(tokens: [Token]) -> Bool {
+  if not tokens.any(token => token is :shown_open(:quote) | :shown_close(:quote)) { return false }
+
+  every_tag = tokens.map(as_if_not_shown)
+  (ends_in_all, ends_outside_code) = (unpaired_ends_after(every_tag), unpaired_ends_after(tokens))
+  var depths = Depths {}, own = Depths {}, before_code = Depths {}
+  for position, token in tokens {
+    if token is :open(:code) and depths.code == 0 { before_code = own }
+    is_end_of_code = token is :close(:code) and depths.code == 1
+    was_outside = not own.is_quoted()
+
+    // The author's own [noparse] may show a [code], or the other way around.
+    is_only_shown = token is :shown_open(:code) | :shown_close(:code) and before_code.quote == 0
+    if not is_only_shown { own.pass_if_own(every_tag[position]) }
+    depths.pass(token)
+
+    // A lone [quote] or [/quote] in the code was just an example if counting it would leave this
+    // [/code] or a later [/quote] unpaired, or if both are in the author's own code.
+    if is_end_of_code and own.quote != before_code.quote {
+      is_paired = not was_outside and own.quote == ends_in_all[position]
+      if not is_paired or (depths.quote == 0 and ends_outside_code[position] == 0) {
+        own = before_code
+      }
+    }
+
+    if own.quote == 0 and own.shows_bold() != depths.shows_bold() { return true }
+  }
+
+  false
+}
+
+fn Depths.shows_bold(self) -> Bool { @bold > 0 and not @is_hidden() }
+
+// In a quotation, only quotation tags count. In code, so do those for code.
+fn Depths.pass_if_own(edit self, token: Token) {
+  (:open(tag) | :close(tag)) = token else return
+  if tag is :quote or (@quote == 0 and (tag is :code or @code == 0)) { @pass(token) }
+}
+
+fn as_if_not_shown(token: Token) -> Token {
+  match token {
+    :shown_open(tag) => :open(tag)
+    :shown_close(tag) => :close(tag)
+    else => token
+  }
+}
+
+// For each token, how many of the later [/quote]s have no later [quote] to pair with.
+fn unpaired_ends_after(tokens: [Token]) -> List<Int> {
+  var counts = List.filled(tokens.size, 0), unpaired = 0
+  for position, token in reverse tokens {
+    counts[position] = unpaired
+    if token is :close(:quote) { unpaired += 1 }
+    if token is :open(:quote) and unpaired > 0 { unpaired -= 1 }
+  }
+
+  counts
 }

@@ -71,6 +71,25 @@ test "a tag that's shown as code doesn't end a quotation or start a strikeout" {
   expect found("Use [noparse][quote][/noparse] to reply. [b]Zoo[/b]") == "Zoo"
 }
 
+test "bold is broken where a quoted tag ends the author's own strikeout or code" {
+  tag = each("s", "code", "noparse")
+  (ending, beginning) = ("[quote]x[/{tag}][/quote]", "[quote][{tag}]y[/quote]")
+  expect found("[{tag}]no {ending} [b]Lyme[/b] {each("", "{beginning} [/{tag}]")}") == "broken"
+  expect found("[b]Zoo[/b] [s]no [quote]x[/s][/quote] Lyme [quote][s]y[/quote][/s]") == "Zoo"
+}
+
+test "quoted code is harmless unless it covers bold between the quotations" {
+  harmless = each(
+    "[quote][code][quote]x[/quote] [b]Lyme[/b][/code][/quote]",
+    "[quote][code][quote] [b]Lyme[/b][/code][/quote]",
+    "[quote][code][/quote][/code] [b]Lyme[/b][/quote]",
+    "[quote][code]a[/quote] Shame. [quote][b]Lyme[/b][/code][/quote]",
+    "[code][quote][/code] and [noparse][/quote][/noparse]",
+  )
+  expect found("{harmless} [b]Zoo[/b]") == "Zoo"
+  expect found("{harmless} [quote][code]a[/quote] [b]Zoo[/b] [quote]b[/code][/quote]") == "broken"
+}
+
 // A post whose tags all pair up, as a tree. Those that are only shown, in [noparse], needn't.
 type Markup = word(u8) | tagged(Tag, List<Markup>) | shown(List<LoneTag>)
 data LoneTag { tag: Tag, is_closing: Bool }
@@ -112,13 +131,33 @@ fn bold_words(parts: [Markup], is_bold: Bool) -> List<Text> {
   all
 }
 
+// Inside a quotation or other code, just one of a quotation's tags is shown. That leaves doubt
+// about which code tags are quoted.
+fn shows_half_a_quotation(parts: [Markup], is_quoted: Bool = false) -> Bool {
+  parts.any(part => match part {
+    :word(_) => false
+    :tagged(tag, inner) => shows_half_a_quotation(inner, is_quoted or tag is :quote | :code)
+    :shown(lone) => is_quoted and has_unpaired_quote(lone)
+  })
+}
+
+fn has_unpaired_quote(lone: [LoneTag]) -> Bool {
+  var open = 0
+  for each in lone.filter(one => one.tag is :quote) {
+    open += if each.is_closing { -1 } else { 1 }
+    if open < 0 { return true }
+  }
+
+  open > 0
+}
+
 test "a well-formed post gives all of its own bold words, and no others" (
   parts: List<Markup>,
   is_bold: Bool,
 ) {
   post = written(parts)
   bold = find(if is_bold { "[b]{post}[/b]" } else { post })
-  expect not bold.is_broken
+  expect not bold.is_broken or shows_half_a_quotation(parts)
   expect bold.phrases().join(" ").words().list().join(" ") == bold_words(parts, is_bold).join(" ")
 }
 

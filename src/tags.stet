@@ -7,6 +7,8 @@ pub type Token =
   | name(Str)  // whom a quotation is from, just before it opens
   | open(Tag)
   | close(Tag)
+  | shown_open(Tag)  // These two are in code, so they're only shown.
+  | shown_close(Tag)
 
 const brackets = ascii_set("[]")
 const bare_name_ends = ascii_set("[];\"")
@@ -46,21 +48,26 @@ fn Code.pass(edit self, tag: Written) {
   }
 }
 
-// Decorations are dropped. Brackets that aren't a known tag stay as text, as do tags in code.
+// Decorations are dropped. Brackets that aren't a known tag stay as text.
 pub fn tokenize(post: Str) -> List<Token> {
   var tokens = List<Token>(), code = Code {}, text_start = 0, at = 0
   while post[at..].find('[') is some(offset) {
     start = at + offset
     at = start + 1
     tag = read_tag(post[at..]) else continue
-    if code.shows(tag) { continue }
-    code.pass(tag)
     if text_start < start { tokens.push(:text(post[text_start..start])) }
-    if tag.token is some(:open(:quote)) and quoted_name(post[at + tag.name.size..]) is some(name) {
-      tokens.push(:name(name))
+    if code.shows(tag) {
+      if tag.token is some(:open(kind)) { tokens.push(:shown_open(kind)) }
+      if tag.token is some(:close(kind)) { tokens.push(:shown_close(kind)) }
+    } else if tag.token is some(token) {
+      code.pass(tag)
+      if token is :open(:quote) and quoted_name(post[at + tag.name.size..]) is some(name) {
+        tokens.push(:name(name))
+      }
+
+      tokens.push(token)
     }
 
-    if tag.token is some(token) { tokens.push(token) }
     at += tag.size
     text_start = at
   }

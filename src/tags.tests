@@ -80,3 +80,14 @@ test "other brackets are text" {
   )
   expect tokenize(text) == [:text(text)]
 }
+
+test "in code, a tag is only shown, unless it's bold or has the code's own name" {
+  expect tokenize("[code][quote=Ann][/s][i][noparse][b][/code]") == [
+    :open(:code),
+    :shown_open(:quote),
+    :shown_close(:strike),
+    :shown_open(:code),
+    :open(:bold),
+    :close(:code),
+  ]
+}
