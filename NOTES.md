@@ -1,7 +1,7 @@
 # Notes
 
 ## Open questions
-- What should a "+1" do when the quotation doesn't show the quoted member's live vote? Say Ann votes Zoo and changes to Lyme, and Tom then quotes her "Zoo" with a "+1". The ticket gives Tom "the choice that he quoted", but then quoted words would vote, against rule 2, and "same as Ann Lee" wouldn't be her choice at that moment, against rule 4. Those rules win, so the quoted words aren't read, and **Tom gets Lyme**, which he may not want. Likewise a "+1" under her chat, or under a misquotation, copies her live vote. Listing such a post as unclear would be kinder to Tom, but quoted words would then decide whether a vote counts, so the owner would have to relax rule 2 that far.
+None.
 
 ## Rules that must always hold
 1. Nobody has more than one live vote, and the tally counts each live vote once.

@@ -755,7 +755,6 @@ test "a \"+1\" is refused as a ruling's words, even on a post with a quotation" 
     == CommandResult { exit_code: 1, stderr: "votes: poll:4: post #2 {reason}\n" }
 }
 
-// This is the open question in NOTES.md.
 test "a \"+1\" copies the live vote, whatever the quotation says" with scenarios {
   quoted = each("[b]Lyme[/b]", "[b]Zoo[/b]", "[b]unvote[/b]", "Bring a picnic.", "")
   posts = [
