@@ -98,3 +98,29 @@ BEGIN {
 "$PROGRAM" poll thread > tally
 expect_line '[b]Lyme Park: 3 votes[/b] - Ann (#1), Bob (#2, same as Ann), Cat (#3, same as Ann)'
 expect_line "Dan (#4) \"+1\": doesn't name another member."
+
+# With choices that are also set words, each post repeats one thing 200,000 times.
+printf 'deadline: 2027-03-12 20:00\nchoice: Chester Zoo = A\nchoice: Cancel = C, 1\n' > poll
+awk 'function post(before, repeated, after,   i) {
+  number++
+  printf "#%d Member %d, 2027-03-01 09:00\n  %s", number, number, before
+  for (i = 0; i < 200000; i++) printf "%s", repeated
+  printf "%s\n", after
+}
+BEGIN {
+  post("[b]Unvote, vote ", "a ", "zoo[/b]")
+  post("[quote=Member 1][/quote][b]+", " ", "1[/b]")
+  post("", "[quote][code][quote][/quote][/code][/quote]", "[b]A[/b]")
+  post("[b]", "a, ", "C[/b]")
+  post("[b]", "so, ", "C/Zoo[/b]")
+  post("[b]", "- 1 ", "[/b]")
+  post("[b]Cancel my vote", " please", "[/b]")
+  post("[quote=Member 1][/quote][b]Unvote", " + 1", "[/b]")
+  post("", "[quote][code][/quote][quote][/code][/quote]", "[s][quote][/s][/quote][b]C[/b]")
+}' > thread
+"$PROGRAM" poll thread > tally
+expect_line '[b]Chester Zoo: 3 votes[/b] - Member 1 (#1), Member 2 (#2, same as Member 1), Member 3'
+expect_line '[b]Cancel: 0 votes[/b]'
+grep -qxF 'Member 7 (#7)' tally || { echo "expected member 7 to have withdrawn"; exit 1; }
+listed=$(grep -c 'No vote is counted' tally)
+[ "$listed" -eq 5 ] || { echo "expected 5 unclear posts, not $listed"; exit 1; }
