@@ -7,7 +7,11 @@ const small_words: List<Text> = ["a", "and", "at", "in", "of", "on", "the", "to"
 // One way to write a name: the name itself, or one of its nicknames.
 data Spelling { name: Text, words: List<Text>, initials: List<Text> }
 
-pub type Names { spellings: List<Spelling> = [], one_word: Set<Text> = Set() }
+pub type Names {
+  spellings: List<Spelling> = [],
+  one_word: Set<Text> = Set(),
+  has_common_name: Bool = false,  // Some spelling could pass for a lead-in or a sign-off.
+}
 
 pub spec fn Names.has(self, name: Text) -> Bool {
   any spelling in @spellings { spelling.name == name }
@@ -28,6 +32,7 @@ pub fn Names.add(edit self, name: Str, spelling: Str) {
 }
 
 fn Names.add_words(edit self, name: Str, take all: List<Text>) {
+  if not all.any(is_telling) { @has_common_name = true }
   if all is [word] { _ = @one_word.add(word) }
   @spellings.push(Spelling { name, words: all, initials: initials_of(all) })
 }
@@ -59,10 +64,10 @@ pub fn Names.choices_for(self, phrase: [Text]) -> List<Text> {
 
 // Leaves out any choice that only fits the phrase if another is taken for a lead-in or a sign-off,
 // as in "Yes and no". The one choice that's meant may lead in to itself, as in "Yes, I vote yes".
-fn Names.alone_in(self, meant: List<Text>, phrase: [Text]) -> List<Text> {
+fn Names.alone_in(self, take meant: List<Text>, phrase: [Text]) -> List<Text> {
   claim every name in result { meant.has(name) }
 
-  if words.core(phrase).size == phrase.size { return meant }
+  if not @has_common_name { return meant }
   meant.filter(choice => {
     (start, end) = @span_of([choice], phrase) else panic("a choice that's meant has a span")
     around = @written_in(phrase[..start]) + @written_in(phrase[end..])

@@ -12,6 +12,9 @@ const withdrawals: List<List<Text>> = [
   "abstaining", "cancel my vote", "remove my vote", "count me out",
 ].map(phrase => words.split(phrase))
 
+const withdrawing_words: List<Text> =
+  withdrawals.filter(opening => opening is [_] | [_, "my", "vote"]).map(opening => opening[0])
+
 // Returns nothing for bold that's only emphasis.
 pub fn requests(phrase: Str, context: Context) -> List<Request> {
   claim every request in result {
@@ -251,12 +254,12 @@ fn cut_withdrawal(all: [Text], context: Context) -> ([Text], [Text])? {
 
 // These words begin as "cancel my vote" or "withdraw vote" does, so the first one isn't a choice.
 fn is_about_vote(rest: [Text]) -> Bool {
-  rest is [_, "vote", ..] | [_, "my", "vote", ..]
-    and withdrawals.any(opening => opening is [_] | [_, "my", "vote"] and opening[0] == rest[0])
+  rest is [_, "vote", ..] | [_, "my", "vote", ..] and withdrawing_words.has(rest[0])
 }
 
 // "Cancel my vote" looks like the choice Cancel and a sign-off.
 fn passes_for_choice(all: [Text], context: Context) -> Bool {
+  if not all.any(word => withdrawing_words.has(word)) { return false }
   rest = words.without_lead_in(all)
   if not is_about_vote(rest) or words.without_sign_off(rest).size > 1 { return false }
   named = context.choices.in_full(rest[..1])

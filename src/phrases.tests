@@ -575,7 +575,7 @@ test "a plus in a choice's name may be written or left out" {
   expect asked_under("Ann Lee", "+ 1", ["Zoo + 1 Night"]) == [:same_as("Ann Lee")]
 }
 
-const withdrawing_words: List<Text> = words.split("""
+const ways_to_withdraw: List<Text> = words.split("""
   unvote unvoting withdraw withdrawing withdrawn retract abstain abstaining cancel remove
   """)
 
@@ -587,7 +587,7 @@ test "a word for withdrawing, straight before \"vote\", reads as it does in any 
 ) {
   outings = ["Zoo", "Lyme Park", "Tatton Park"]
   start = text_of(before.filter(piece => piece is not :unvote | :withdraw))
-  for word in withdrawing_words {
+  for word in ways_to_withdraw {
     phrase = "{start} {word} {if is_mine { "my vote" } else { "vote" }} {text_of(after)}"
 
     // A later "withdraw" rightly names the choice Withdraw, or is short for Withdrawn.
@@ -597,7 +597,7 @@ test "a word for withdrawing, straight before \"vote\", reads as it does in any 
 }
 
 test "a word for withdrawing still votes for its choice anywhere else" {
-  word = withdrawing_words[each(0..withdrawing_words.size)]
+  word = ways_to_withdraw[each(0..ways_to_withdraw.size)]
   outings = [word[..], "Zoo"]
   for phrase in ["{word}", "I vote to {word}", "{word} gets my vote", "My vote: {word}, please"] {
     expect asked_in(outings, phrase) == [:choose(word)]

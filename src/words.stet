@@ -30,15 +30,17 @@ fn is_letter_or_digit(c: Char) -> Bool { unicode.is_letter(c) or unicode.is_digi
 
 // "+ 1" and "➕1" become "+1". A minus is only joined to a number that's alone, since in
 // "Vote - 1 May" it's a dash.
-fn with_signs_joined(chars: [Char]) -> List<Char> {
+fn with_signs_joined(take chars: List<Char>) -> List<Char> {
+  if not chars.any(c => is_plus(c) or is_minus(c)) { return chars }
+
   is_alone = is_one_number(chars)
   var joined = List<Char>()
   for c in chars {
     if unicode.is_digit(c) and joined.find_last_where(each => not is_gap(each)) is some(at) {
-      is_plus = joined[at] is '+' | '➕'
-      if is_plus or (is_alone and joined[at] is '-' | '−' | '–' | '➖') {
+      sign = joined[at]
+      if is_plus(sign) or (is_alone and is_minus(sign)) {
         joined.truncate(at)
-        joined.push(if is_plus { '+' } else { '-' })
+        joined.push(if is_plus(sign) { '+' } else { '-' })
       }
     }
 
@@ -47,6 +49,10 @@ fn with_signs_joined(chars: [Char]) -> List<Char> {
 
   joined
 }
+
+fn is_plus(c: Char) -> Bool { c is '+' | '➕' }
+
+fn is_minus(c: Char) -> Bool { c is '-' | '−' | '–' | '➖' }
 
 fn is_gap(c: Char) -> Bool { c.is_space() or unicode.is_default_ignorable(c) }
 
