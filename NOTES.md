@@ -1,7 +1,7 @@
 # Notes
 
 ## Open questions
-None.
+- Should a set word that's only part of a name count as offering that choice? With `Option A` and `Option B` and no nicknames, "A" names nothing, so **"A and B" votes for Option B**, which strains rule 14. Likewise "AM/PM" with `Saturday AM` and `Saturday PM`. Only whole names and nicknames are read as choices, since otherwise "Go with the zoo" would be unclear beside Go Karting. A nickname, as in `Option A = A`, puts it right.
 
 ## Rules that must always hold
 1. Nobody has more than one live vote, and the tally counts each live vote once.
@@ -47,7 +47,7 @@ None.
 - Under a quotation, a phrase that withdraws and then has "+1" and no choice is unclear, as `[b]Unvote[/b] [b]+1[/b]` is. A line break between those two stretches makes them two phrases, so that the "+1" copies, but one inside a single stretch doesn't. "+1, unvote" and "Withdraw me too" only withdraw.
 - Of nested quotations, a "+1" goes with the outermost. If the nearest quotation begins in a strikeout, or has lost its opening tag, it names nobody, and the "+1" is unclear. Bold that runs across a quotation stands where its first word does.
 - Only `[quote=Ann Lee]` and `[quote="Ann Lee"]` name a member. A name can't hold `"`, and it needs the double quotation marks if it holds `;` or a square bracket. So `[quote=Ann;12]` names nobody, and nor does `[quote='Ann']`.
-- `[strong]` is bold, `[strike]` and `[del]` strike out, and `[noparse]` is code. Code ends only at a closing tag of its own name, and other tags in it do nothing. Tags such as `[i]`, `[color]` and `[spoiler]` are ignored.
+- `[strong]` is bold, `[strike]` and `[del]` strike out, and `[noparse]` is code. Code ends only at a closing tag of its own name, and other tags in it are only shown. Tags such as `[i]`, `[color]` and `[spoiler]` are ignored.
 - Only `[quote]` and the tags above quote or strike out. Bold in quotation marks, after a leading ">", between `~~` or in another tag, such as `[strikethrough]` or `[blockquote]`, votes.
 - Stretches of bold with only spaces between them are read as one, so `[b]Unvote[/b] [b]Zoo[/b]` gives up the zoo. A line break or anything else between them keeps them apart.
 - A tag never reaches into the next post. A post is unclear if it leaves bold open, has a `[/b]` before any `[b]`, has bold after a quotation, strikeout or code that never closes, or has bold before the end of one that never opened.

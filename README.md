@@ -45,6 +45,7 @@ numbers have to rise. Write the times and the deadline as the forum's clock show
 | `unvote`, `I withdraw my vote`, `count me out` | no vote |
 | `Zoo?`, `not the zoo`, `zoo or Lyme` | unclear, so the earlier vote stands |
 | `Is it the zoo`, `Changing my zoo vote` | unclear too |
+| `Unvote, +1`, under a quotation | unclear, since it may be agreeing or taking a "+1" back |
 
 A `+1` goes with the nearest quotation above it in the post, even if chat comes between. This is
 listed as `Tom (#2, same as Ann Lee)`:
@@ -53,9 +54,10 @@ listed as `Tom (#2, same as Ann Lee)`:
       [quote=Ann Lee][b]Chester Zoo[/b][/quote]
       [b]+1[/b]
 
-Nothing inside `[quote]`, `[s]` or `[code]` votes. Other bold text is listed at the end of the
-tally, so that a misspelled vote can be spotted. Add it as a nickname, and count again.
-[NOTES.md](NOTES.md) has the finer rules.
+Nothing inside `[quote]`, `[s]` or `[code]` votes. If such a tag in a quotation covers or uncovers
+the member's own bold, the post is unclear. Other bold text is listed at the end of the tally, so
+that a misspelled vote can be spotted. Add it as a nickname, and count again. [NOTES.md](NOTES.md)
+has the finer rules.
 
 ## Rulings
 The example's tally has an unclear post:
@@ -97,6 +99,7 @@ ruled votes, so it may now need a ruling too.
   choice called A, a bold "what a day" is unclear, and with one called AM, so is "I am for PM".
 - The word "I" is the exception. If a choice is called I, "I" votes for it, but "I and B" votes for
   B, and "Unvote, vote I" only withdraws. It's best to skip that letter.
+- That's only so of a whole name. Give `Option A` the nickname `A`, or "A and B" votes for Option B.
 - Only the listed tags quote or strike out, so `>` and `~~` don't. They're `[quote]`, `[s]`,
   `[strike]` and `[del]`, with `[code]` and `[noparse]` for code.
 - A question without a question mark may be read as a vote.
@@ -164,8 +167,9 @@ Only tested:
 - which quotation a "+1" is under, whom its tag names, and that the "+1" copies that member
 - which spellings are the same account, that an unlisted account stays one member, and whom
   "same as" means, including that a later namesake doesn't affect an earlier one
-- what a phrase or an abbreviation means, such as that a refusal, a question or a word that fits two
-  choices isn't a vote
+- what a phrase or an abbreviation means, such as that a refusal, a question, a word that fits two
+  choices or a phrase that offers two isn't a vote, that "+ 1" is "+1", and that "Cancel my vote"
+  withdraws
 - that a sound ruling is accepted, that it's read as its words say, the reason for refusing one, its
   excerpts, the "ruled" marks, and the verdict "without these rulings", which comes from counting
   the same thread again with none
