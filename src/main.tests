@@ -944,3 +944,182 @@ test "a post is unclear if tags in its quotations cover or uncover its own bold"
     "Raj (#4): the post's tags don't pair up. No vote is counted.",
   ]
 }
+
+test "a lettered choice may be an initial or lead in to itself, but is never overlooked"
+    with scenarios {
+  posts = [
+    ("Ann", "[b]C Zoo[/b]"),
+    ("Tom", "[b]A: Chester Zoo[/b]"),
+    ("Raj", "[b]B[/b]"),
+    ("Raj", "[b]C/Zoo[/b]"),
+    ("Sue", "[b]what a day[/b]"),
+    ("Raj", "[b]Changing my B vote[/b]"),
+    ("Joe", "[b]Changing my vote to C[/b]"),
+    ("Kim", "[b]C, same as Joe[/b]"),
+  ]
+  listed = "choice: Chester Zoo = A\nchoice: Lyme Park = B\nchoice: Tatton Park = C"
+  expect tally_lines_in(listed, posts) == [
+    "[b]Chester Zoo: 2 votes[/b] - Ann (#1), Tom (#2)",
+    "[b]Tatton Park: 2 votes[/b] - Joe (#7), Kim (#8)",
+    "[b]Lyme Park: 1 vote[/b] - Raj (#3)",
+    "Tied: Chester Zoo and Tatton Park, each with 2 of 5 votes.",
+    "[u]Unclear votes[/u]",
+    `Raj (#4) "C/Zoo": doesn't plainly name one choice. The vote for Lyme Park in #3 stands.`,
+    `Sue (#5) "what a day": doesn't plainly name one choice. No vote is counted.`,
+    `Raj (#6) "Changing my B vote": doesn't plainly name one choice. `
+      + "The vote for Lyme Park in #3 stands.",
+  ]
+}
+
+test "a choice called Go for it or Cancel can be voted for and given up" with scenarios {
+  posts = [
+    ("Ann", "[b]Cancel[/b]"),
+    ("Ann", "[b]Unvote Cancel, vote Go for it[/b]"),
+    ("Tom", "[b]Go for it[/b]"),
+    ("Tom", "[b]Cancel my vote, vote Cancel[/b]"),
+    ("Raj", "[b]Go for it, same as Ann[/b]"),
+    ("Sue", "[b]Cancel[/b]"),
+    ("Sue", "[b]Cancel my vote for Cancel[/b]"),
+    ("Tom", "[b]Unvote Go for it[/b]"),
+  ]
+  listed = "choice: Go for it\nchoice: Cancel"
+  expect tally_lines_in(listed, posts) == [
+    "[b]Go for it: 2 votes[/b] - Ann (#2), Raj (#5)",
+    "[b]Cancel: 1 vote[/b] - Tom (#4)",
+    "In the lead: Go for it, with 2 of 3 votes.",
+    "[u]Withdrawn[/u]",
+    "Sue (#7)",
+    "[u]Unclear votes[/u]",
+    `Tom (#8) "Unvote Go for it": had no vote for Go for it to withdraw. `
+      + "The vote for Cancel in #4 stands.",
+  ]
+}
+
+test "a choice called AM asks no question if it's only written once" with scenarios {
+  posts = [
+    ("Ann", "[b]AM it is[/b]"),
+    ("Tom", "[b]Am I down for AM[/b]"),
+    ("Raj", "[b]I am for PM[/b]"),
+    ("Sue", "[b]PM, please[/b]"),
+    ("Sue", "[b]AM/PM[/b]"),
+    ("Raj", "[b]I vote PM[/b]"),
+  ]
+  listed = "choice: Morning = AM\nchoice: Afternoon = PM"
+  expect tally_lines_in(listed, posts) == [
+    "[b]Afternoon: 2 votes[/b] - Sue (#4), Raj (#6)",
+    "[b]Morning: 1 vote[/b] - Ann (#1)",
+    "In the lead: Afternoon, with 2 of 3 votes.",
+    "[u]Unclear votes[/u]",
+    `Tom (#2) "Am I down for AM": doesn't plainly name one choice. No vote is counted.`,
+    `Raj (#3) "I am for PM": doesn't plainly name one choice. Has since voted in #6.`,
+    `Sue (#5) "AM/PM": doesn't plainly name one choice. The vote for Afternoon in #4 stands.`,
+  ]
+}
+
+test "tags may overlap, nest or be shown as code, but a stray one makes the post unclear"
+    with scenarios {
+  posts = [
+    ("Ann", "Use [noparse][quote][/noparse] to reply. [b]Zoo[/b]"),
+    ("Bob", "[b][s]Zoo[/b][/s] [strong]Ly[color=red]me[/color][/strong]"),
+    ("Tom", "[quote=Ann][quote=Bob][b]Lyme[/b][/quote] [b]Zoo[/b][/quote] [b]+1[/b]"),
+    ("Raj", "[s][quote=Ann][b]Zoo[/b][/quote][/s] [b]+1[/b]"),
+    ("Sue", "[quote=Ann][code][/quote][/code] [b]Lyme[/b][/quote] [b]Zoo[/b]"),
+    ("Joe", "[code]no [quote]x[/code][/quote] [b]Lyme[/b] [quote][code]y[/quote] [/code]"),
+    ("Bob", "Ann said [b]Zoo[/b][/quote] Not me."),
+    ("Kim", "[b]Lyme"),
+  ]
+  listed = "choice: Chester Zoo\nchoice: Lyme Park"
+  expect tally_lines_in(listed, posts) == [
+    "[b]Chester Zoo: 3 votes[/b] - Ann (#1), Tom (#3, same as Ann), Sue (#5)",
+    "[b]Lyme Park: 1 vote[/b] - Bob (#2)",
+    "In the lead: Chester Zoo, with 3 of 4 votes.",
+    "[u]Unclear votes[/u]",
+    `Raj (#4) "+1": doesn't name another member. No vote is counted.`,
+    "Joe (#6): the post's tags don't pair up. No vote is counted.",
+    "Bob (#7): the post's tags don't pair up. The vote for Lyme Park in #2 stands.",
+    "Kim (#8): the post's tags don't pair up. No vote is counted.",
+  ]
+}
+
+test "names are read without their case, accents or signs, and other bold text is listed"
+    with scenarios {
+  posts = [
+    ("Mary Okafor", "[b]SIM[/b]"),
+    ("Mohammed", "[b]CAFE[/b]"),
+    ("Ann [admin]", "[b]science and industry[/b]"),
+    ("Tom", "[b]same as Mo[/b]"),
+    ("Raj", "[b]10 pin[/b]"),
+    (
+      "Sue",
+      "It's [b]£10[/b] each. [b]Please bring waterproofs, stout shoes and a packed lunch for everyone[/b]",
+    ),
+    ("Raj", "[b]Café Crawl 👎[/b]"),
+  ]
+  listed = "choice: Science & Industry Museum\nchoice: Café Crawl\nchoice: Pizza + 10 Pin"
+  expect tally_lines_in(listed, posts) == [
+    "[b]Science & Industry Museum: 2 votes[/b] - Mary Okafor (#1), Ann (admin) (#3)",
+    "[b]Café Crawl: 1 vote[/b] - Mohammed (#2)",
+    "[b]Pizza + 10 Pin: 1 vote[/b] - Raj (#5)",
+    "In the lead: Science & Industry Museum, with 2 of 4 votes.",
+    "[u]Unclear votes[/u]",
+    `Tom (#4) "same as Mo": could mean Mary Okafor or Mohammed. No vote is counted.`,
+    `Raj (#7) "Café Crawl 👎": doesn't plainly name one choice. `
+      + "The vote for Pizza + 10 Pin in #5 stands.",
+    "[u]Other bold text, not read as votes[/u]",
+    `"£10" (#6), "Please bring waterproofs, stout shoes and a packed lunch for…" (#6)`,
+  ]
+}
+
+test "a \"+1\" and a later withdrawal go by the ruled choice" with scenarios {
+  posts = [
+    ("Ann", "[b]Zoo[/b]"),
+    ("Tom", "[quote=Ann][b]Zoo[/b][/quote] [b]+1[/b]"),
+    ("Ann", "[b]Unvote zoo[/b]"),
+  ]
+  listed = "choice: Chester Zoo\nchoice: Lyme Park\ncount: #1 Ann = Lyme; she rang"
+  expect tally_lines_in(listed, posts) == [
+    "[b]Lyme Park: 2 votes[/b] - Ann (#1, ruled), Tom (#2, same as Ann)",
+    "[b]Chester Zoo: 0 votes[/b]",
+    "In the lead: Lyme Park, with 2 of 2 votes.",
+    "[u]Organiser's rulings[/u]",
+    `Ann (#1) "Zoo": counted for Lyme Park (she rang).`,
+    `Without these rulings: "In the lead: Chester Zoo, with 1 of 1 vote."`,
+    "[u]Unclear votes[/u]",
+    `Ann (#3) "Unvote zoo": had no vote for Chester Zoo to withdraw. `
+      + "The vote for Lyme Park in #1 stands.",
+  ]
+}
+
+test "a thread whose only post is late has no posts to count" with scenarios {
+  expected = """
+    [quote]
+    [b]March outing[/b]
+    Deadline: Friday 12 March 2027 at 20:00. No posts to count.
+
+    [b]Chester Zoo: 0 votes[/b]
+    [b]Lyme Park: 0 votes[/b]
+
+    Nobody has a live vote.
+
+    [u]After the deadline[/u]
+    Ann (#1)
+    [/quote]
+
+    """
+  posts = "#1 Ann, 2027-03-12 20:01\r\n  [b]Zoo[/b]\r\n"
+  expect run_with("# Spring\ntitle: March outing\n{two_choices}", posts)
+    == CommandResult { stdout: expected }
+}
+
+test "a post that was pasted twice is a mistake in the thread" with scenarios {
+  posts = """
+    #1 Ann, 2027-03-01 09:00
+      [b]Zoo[/b]
+    #2 Ann, 2027-03-01 09:00
+      [b]Lyme[/b]
+    #1 Ann, 2027-03-01 09:00
+      [b]Zoo[/b]
+    """
+  expect run_with(two_choices, posts)
+    == CommandResult { exit_code: 1, stderr: "votes: standard input:5: post #1 can't follow #2\n" }
+}
