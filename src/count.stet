@@ -5,8 +5,9 @@ import ./ballots { Ballots, Choice, Doubt, Heading, Member, Outcome, Request, Vo
 import ./bold
 import ./history { Turn, asks_to_vote, fate_of, posts_with, vote_of, votes_after, withdrawn_in }
 import ./names { Names }
-import ./phrases { Context, Quotation }
+import ./phrases { Context }
 import ./poll { Named, Poll, account_key, are_distinct }
+import ./quotations { Quotation }
 import ./rulings { Ruling }
 import ./tags
 import ./thread { Post }
@@ -198,7 +199,7 @@ data Reading { requests: List<Request> = [], phrases: List<Text> = [], emphasis:
 spec fn has_agreement(found: bold.Bold) -> Bool {
   any passage in found.passages {
     passage.under is not none
-      and any phrase in passage.phrases { phrases.agrees(words.split(phrase)) }
+      and any phrase in passage.phrases { quotations.agrees(words.split(phrase)) }
   }
 }
 

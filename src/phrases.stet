@@ -21,58 +21,19 @@ pub fn requests(phrase: Str, context: Context) -> List<Request> {
     if request is :choose(choice) { context.choices.has(choice) }
   }
 
-  all = words.split(phrase)
+  requests_in(phrase, words.split(phrase), context)
+}
+
+// Like `requests`, for a phrase that has already been split into `all` of its words.
+pub fn requests_in(phrase: Str, all: [Text], context: Context) -> List<Request> {
   read_phrase(phrase, all, clauses_in(all, context), context)
 }
 
-// A quotation, as the phrases under it see it. Only the name in its tag is read, and never its
-// words. `copying` is kept, so that a long name isn't read again for each "+1".
-pub type Quotation { name: Str, copying: List<Request>? = none }
-  claim @copying is none | some([:same_as(_) | :unclear(_)])
-
-pub fn Quotation.new(name: Str) -> Quotation { Quotation { name } }
-
-pub spec fn agrees(all: [Text]) -> Bool {
-  all == ["+1"] or all == ["same"] or all == ["same", "here"] or all == ["me", "too"]
+// What "same as" this name would ask for.
+pub fn copying(name: Str, context: Context) -> List<Request> {
+  all = words.split(name)
+  read_phrase(name, all, [Clause { act: :same_as, words: all }], context)
 }
-
-// Like `requests`, but here "+1" is "same as" the member who is quoted.
-pub fn Quotation.requests(edit self, phrase: Str, context: Context) -> List<Request> {
-  claim every request in result {
-    if request is :choose(choice) { context.choices.has(choice) }
-  }
-
-  // Agreeing is never taken for emphasis or a withdrawal, and a "+1" is never lost after a bare
-  // withdrawal. Nothing else is read differently.
-  claim if agrees(words.split(phrase)) {
-    result is [:choose(_) | :same_as(_) | :unclear(_)]
-  } else if requests(phrase, context) is [:withdraw(none)]
-      and words.without_lead_in(words.split(phrase)).has("+1") {
-    result is [:unclear(:not_understood)]
-  } else {
-    result == requests(phrase, context)
-  }
-
-  all = words.split(phrase)
-  found = read_phrase(phrase, all, clauses_in(all, context), context)
-
-  // "Unvote, +1" may be agreeing, or taking back a "+1".
-  if found is [:withdraw(none)] and words.without_lead_in(all).has("+1") {
-    return [:unclear(:not_understood)]
-  }
-
-  names_a_choice = found is [:choose(_) | :unclear(:ambiguous(_))]
-  if names_a_choice or not is_agreeing(all) { return found }
-  if is_doubting(phrase, "") { return [:unclear(:not_understood)] }
-  if @copying is some(known) { return known }
-
-  name = words.split(@name)
-  copying = read_phrase(@name, name, [Clause { act: :same_as, words: name }], context)
-  @copying = copying
-  copying
-}
-
-fn is_agreeing(all: [Text]) -> Bool { all is ["+1"] | ["same"] | ["same", "here"] | ["me", "too"] }
 
 fn read_phrase(phrase: Str, all: [Text], clauses: [Clause], context: Context) -> List<Request> {
   found = read_clauses(clauses, context)
@@ -152,7 +113,7 @@ fn is_listing(phrase: Str, clauses: [Clause], found: [Request], context: Context
 
 // A mark that's written as part of the choice's own name, as in "Whodunnit? Night", is no sign of
 // doubt. In "Night?" it is.
-fn is_doubting(phrase: Str, name: Str) -> Bool {
+pub fn is_doubting(phrase: Str, name: Str) -> Bool {
   marks = doubting_marks_in(phrase)
   if marks == 0 { return false }
 

@@ -1,3 +1,5 @@
+import ./quotations { Quotation }
+
 fn named(all: [Str]) -> Names {
   var names = Names.new()
   for name in all { names.add(name, name) }
