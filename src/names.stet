@@ -1,16 +1,26 @@
 // Works out which choice or member some words stand for.
 import ./words
+import ./ballots
 
 const min_abbreviation_chars = 3
 const small_words: List<Text> = ["a", "and", "at", "in", "of", "on", "the", "to"]
 
+// The names that a post can use.
+pub data Context { choices: read Names, members: read Names, author: read ballots.Member }
+
 // One way to write a name: the name itself, or one of its nicknames.
 data Spelling { name: Text, words: List<Text>, initials: List<Text> }
 
+// Whether it's taken for its name even where it could be a set word, as "a" or "yes" could. "I"
+// leads in to too many votes for that.
+fn Spelling.beats_set_words(self) -> Bool { @words is not ["i"] }
+
 pub type Names {
   spellings: List<Spelling> = [],
-  one_word: Set<Text> = Set(),
-  has_common_name: Bool = false,  // Some spelling could pass for a lead-in or a sign-off.
+  one_word_names: Set<Text> = Set(),
+  // This is only for speed. Unless some spelling is all common words, none can be taken for a
+  // lead-in or a sign-off, so `alone_in` needn't search those.
+  has_common_name: Bool = false,
 }
 
 pub spec fn Names.has(self, name: Text) -> Bool {
@@ -32,20 +42,18 @@ pub fn Names.add(edit self, name: Str, spelling: Str) {
 }
 
 fn Names.add_words(edit self, name: Str, take all: List<Text>) {
-  if not all.any(is_telling) { @has_common_name = true }
-  if all is [word] { _ = @one_word.add(word) }
-  @spellings.push(Spelling { name, words: all, initials: initials_of(all) })
+  spelling = Spelling { name, words: all, initials: initials_of(all) }
+  if not spelling.words.any(is_telling) { @has_common_name = true }
+  if spelling.words is [word] and spelling.beats_set_words() { _ = @one_word_names.add(word) }
+  @spellings.push(spelling)
 }
 
-// Whether the word is a whole name or nickname, and so can't be passed over as "a" or "yes" would
-// be. "I" leads in to too many votes for that.
-pub fn Names.is_name(self, word: Str) -> Bool { @one_word.has(word) and word != "i" }
+// Whether the word is a whole name or nickname, and one that beats a set word.
+pub fn Names.is_one_word_name(self, word: Str) -> Bool { @one_word_names.has(word) }
 
-// Those whose name or nickname is written out somewhere in the phrase, other than as "I".
+// Those with a name or nickname that beats set words, and is written out somewhere in the phrase.
 pub fn Names.written_in(self, phrase: [Text]) -> List<Text> {
-  @names_where(spelling => {
-    spelling.words is not ["i"] and words.has_run(phrase, spelling.words)
-  })
+  @names_where(spelling => spelling.beats_set_words() and words.has_run(phrase, spelling.words))
 }
 
 // Every choice that the phrase could stand for. A name or nickname that's written out in full beats
@@ -77,7 +85,8 @@ fn Names.alone_in(self, take meant: List<Text>, phrase: [Text]) -> List<Text> {
 
 // Whether the word is another choice's name, and not a whole word of this one's.
 pub fn Names.is_rival(self, word: Str, choice: Str) -> Bool {
-  @is_name(word) and not @spellings.any(each => each.name == choice and each.words.has(word))
+  @is_one_word_name(word)
+    and not @spellings.any(each => each.name == choice and each.words.has(word))
 }
 
 // The choices whose name or nickname is the phrase, apart from any lead-in and sign-off.
@@ -150,7 +159,9 @@ pub fn Names.span_of(self, meant: [Text], phrase: [Text]) -> (Int, Int)? {
 
 // Whether any one word of the phrase could stand for a choice.
 pub fn Names.is_mentioned_in(self, phrase: [Text]) -> Bool {
-  phrase.any(word => @is_name(word) or (is_telling(word) and not @choices_for([word]).is_empty()))
+  phrase.any(
+    word => @is_one_word_name(word) or (is_telling(word) and not @choices_for([word]).is_empty())
+  )
 }
 
 fn Names.names_where(self, fits: fn(Spelling) -> Bool) -> List<Text> {

@@ -4,9 +4,6 @@ import ./ballots { Member, Request }
 import ./names { Names }
 import ./words
 
-// The names that a post can use.
-pub data Context { choices: read Names, members: read Names, author: read Member }
-
 const withdrawals: List<List<Text>> = [
   "unvote", "un vote", "unvoting", "withdraw", "withdrawing", "withdrawn", "retract", "abstain",
   "abstaining", "cancel my vote", "remove my vote", "count me out",
@@ -16,7 +13,7 @@ const withdrawing_words: List<Text> =
   withdrawals.filter(opening => opening is [_] | [_, "my", "vote"]).map(opening => opening[0])
 
 // Returns nothing for bold that's only emphasis.
-pub fn requests(phrase: Str, context: Context) -> List<Request> {
+pub fn requests(phrase: Str, context: names.Context) -> List<Request> {
   claim every request in result {
     if request is :choose(choice) { context.choices.has(choice) }
   }
@@ -25,17 +22,22 @@ pub fn requests(phrase: Str, context: Context) -> List<Request> {
 }
 
 // Like `requests`, for a phrase that has already been split into `all` of its words.
-pub fn requests_in(phrase: Str, all: [Text], context: Context) -> List<Request> {
+pub fn requests_in(phrase: Str, all: [Text], context: names.Context) -> List<Request> {
   read_phrase(phrase, all, clauses_in(all, context), context)
 }
 
 // What "same as" this name would ask for.
-pub fn copying(name: Str, context: Context) -> List<Request> {
+pub fn copying(name: Str, context: names.Context) -> List<Request> {
   all = words.split(name)
   read_phrase(name, all, [Clause { act: :same_as, words: all }], context)
 }
 
-fn read_phrase(phrase: Str, all: [Text], clauses: [Clause], context: Context) -> List<Request> {
+fn read_phrase(
+  phrase: Str,
+  all: [Text],
+  clauses: [Clause],
+  context: names.Context,
+) -> List<Request> {
   found = read_clauses(clauses, context)
   if found.is_empty() { return [] }
 
@@ -51,7 +53,7 @@ fn read_phrase(phrase: Str, all: [Text], clauses: [Clause], context: Context) ->
 }
 
 // "Is it the zoo" is a question without its mark, but "Is It Cake Night" may be just a name.
-fn is_asking(all: [Text], clauses: [Clause], context: Context) -> Bool {
+fn is_asking(all: [Text], clauses: [Clause], context: names.Context) -> Bool {
   questions = questions_in(all)
   if questions == 0 { return false }
 
@@ -60,11 +62,11 @@ fn is_asking(all: [Text], clauses: [Clause], context: Context) -> Bool {
 
 // A choice's one-word name is no part of a question if it's only written once, so "AM it is" asks
 // nothing, but "Am I down for AM" does.
-fn Clause.questions_in_name(self, context: Context) -> Int {
+fn Clause.questions_in_name(self, context: names.Context) -> Int {
   (start, end) = @name_span(context) else return 0
   if @act is not :same_as
       and @words[start..end] is [word]
-      and context.choices.is_name(word)
+      and context.choices.is_one_word_name(word)
       and @words.count(each => each == word) == 1 {
     return questions_in(@words[max(start - 1, 0)..min(end + 1, @words.size)])
   }
@@ -83,12 +85,13 @@ fn questions_in(all: [Text]) -> Int {
 
 // "Changing my zoo vote" names the choice that's being left. In "Switching: unvote zoo, vote Lyme",
 // the choice is Lyme.
-fn is_leaving(all: [Text], clauses: [Clause], context: Context) -> Bool {
+fn is_leaving(all: [Text], clauses: [Clause], context: names.Context) -> Bool {
   if not all.any(is_change) { return false }
   clause = clauses.last_where(each => each.act is not :same_as) else return false
   (start, end) = clause.name_span(context) else return false
-  all[..clause.start + start].any(word => is_change(word) and not context.choices.is_name(word))
-    and clause.words[end..] is ["vote", ..]
+  all[..clause.start + start].any(
+    word => is_change(word) and not context.choices.is_one_word_name(word)
+  ) and clause.words[end..] is ["vote", ..]
 }
 
 fn is_change(word: Str) -> Bool { word is "change" | "changing" | "switch" | "switching" }
@@ -96,7 +99,7 @@ fn is_change(word: Str) -> Bool { word is "change" | "changing" | "switch" | "sw
 const list_marks = ascii_set("/\\|,;+\n")
 
 // "C Zoo" is short for Chester Zoo even if another choice is called C, but "C/Zoo" offers the two.
-fn is_listing(phrase: Str, clauses: [Clause], found: [Request], context: Context) -> Bool {
+fn is_listing(phrase: Str, clauses: [Clause], found: [Request], context: names.Context) -> Bool {
   for at, request in found {
     :choose(choice) = request else continue
     clause = clauses[at]
@@ -141,7 +144,7 @@ data Clause { act: Act, words: [Text], start: Int = 0 }
 type Act = choose | withdraw | same_as
 
 // Where the name starts and ends in the clause's words, if they name anything.
-fn Clause.name_span(self, context: Context) -> (Int, Int)? {
+fn Clause.name_span(self, context: names.Context) -> (Int, Int)? {
   if @act is :same_as {
     context.members.span_of(context.members.members_for(@words), @words)
   } else {
@@ -149,7 +152,7 @@ fn Clause.name_span(self, context: Context) -> (Int, Int)? {
   }
 }
 
-fn clauses_in(all: [Text], context: Context) -> List<Clause> {
+fn clauses_in(all: [Text], context: names.Context) -> List<Clause> {
   // A choice may be called "Same as last year".
   if not context.choices.in_full(all).is_empty() and not passes_for_choice(all, context) {
     return [Clause { act: :choose, words: all }]
@@ -175,7 +178,7 @@ fn clauses_in(all: [Text], context: Context) -> List<Clause> {
   [Clause { act: :choose, words: all[..at] }, copying]  // As in "Zoo, same as Ann".
 }
 
-fn read_clauses(clauses: [Clause], context: Context) -> List<Request> {
+fn read_clauses(clauses: [Clause], context: names.Context) -> List<Request> {
   found = clauses.map(clause => match clause.act {
     :choose => choose(clause.words, context)
     :withdraw => withdraw(clause.words, context)
@@ -191,7 +194,7 @@ fn read_clauses(clauses: [Clause], context: Context) -> List<Request> {
 }
 
 // A bare "My vote:" doesn't, since the choice may follow in bold of its own.
-fn looks_like_vote(all: [Text], context: Context) -> Bool {
+fn looks_like_vote(all: [Text], context: names.Context) -> Bool {
   has_vote_word = all.any(word => word is "vote" | "voting" | "unvote")
   (has_vote_word and not words.core(all).is_empty())
     or context.choices.is_mentioned_in(all)
@@ -199,17 +202,17 @@ fn looks_like_vote(all: [Text], context: Context) -> Bool {
 }
 
 // These words are only a lead-in and a sign-off, and no choice is hidden among them.
-fn names_nothing(all: [Text], context: Context) -> Bool {
+fn names_nothing(all: [Text], context: names.Context) -> Bool {
   words.core(all).is_empty() and context.choices.written_in(all).is_empty()
 }
 
 // The words that withdraw, and those that follow them. If there's a choice called Yes or Out, then
 // "Yes, unvote" or "count me out" names it, and is no plain withdrawal.
-fn cut_withdrawal(all: [Text], context: Context) -> ([Text], [Text])? {
+fn cut_withdrawal(all: [Text], context: names.Context) -> ([Text], [Text])? {
   rest = words.without_lead_in(all)
   opening = try withdrawals.first_where(phrase => rest.first_items(phrase.size) == phrase)
   end = all.size - rest.size + if is_about_vote(rest) { 0 } else { opening.size }
-  if all[..end].any(word => context.choices.is_name(word)) { return none }
+  if all[..end].any(word => context.choices.is_one_word_name(word)) { return none }
   (rest[..opening.size], rest[opening.size..])
 }
 
@@ -219,7 +222,7 @@ fn is_about_vote(rest: [Text]) -> Bool {
 }
 
 // "Cancel my vote" looks like the choice Cancel and a sign-off.
-fn passes_for_choice(all: [Text], context: Context) -> Bool {
+fn passes_for_choice(all: [Text], context: names.Context) -> Bool {
   if not all.any(word => withdrawing_words.has(word)) { return false }
   rest = words.without_lead_in(all)
   if not is_about_vote(rest) or words.without_sign_off(rest).size > 1 { return false }
@@ -227,10 +230,10 @@ fn passes_for_choice(all: [Text], context: Context) -> Bool {
   not named.is_empty() and context.choices.in_full(all) == named
 }
 
-fn second_vote(opening: [Text], rest: [Text], context: Context) -> Int? {
-  if context.choices.is_name("vote") { return none }
+fn second_vote(opening: [Text], rest: [Text], context: names.Context) -> Int? {
+  if context.choices.is_one_word_name("vote") { return none }
   vote = try rest.find_last_where(word => word == "vote")
-  has_new = rest[..vote] is [.., "new"] and not context.choices.is_name("new")
+  has_new = rest[..vote] is [.., "new"] and not context.choices.is_one_word_name("new")
   at = if has_new { vote - 1 } else { vote }
   if not is_new_vote(opening, rest[..at], context) { return none }
   if names_nothing(rest[at..], context) { none } else { at }
@@ -238,10 +241,10 @@ fn second_vote(opening: [Text], rest: [Text], context: Context) -> Int? {
 
 // Whether the withdrawal is plainly over, so that a "vote" after these words begins another. If
 // not, it's the vote that's being withdrawn, as in "retract vote: Zoo".
-fn is_new_vote(opening: [Text], between: [Text], context: Context) -> Bool {
+fn is_new_vote(opening: [Text], between: [Text], context: names.Context) -> Bool {
   match between {
     [] => opening is [.., "vote" | "unvote" | "unvoting"]
-    [.., last] if context.choices.is_name(last) => true
+    [.., last] if context.choices.is_one_word_name(last) => true
     [.., "vote" | "and" | "then" | "so" | "now" | "instead" | "to"] => true
     [.., "i" | "id" | "ill" | "will" | "would" | "lets"] => true
     [.., "my" | "me" | "the" | "that" | "a"] => false
@@ -257,7 +260,7 @@ fn find_same_as(all: [Text]) -> Int? {
   none
 }
 
-fn choose(name: [Text], context: Context) -> Request {
+fn choose(name: [Text], context: names.Context) -> Request {
   if passes_for_choice(name, context) { return :unclear(:not_understood) }
   match context.choices.choices_for(name) {
     [] => :unclear(:not_understood)
@@ -266,7 +269,7 @@ fn choose(name: [Text], context: Context) -> Request {
   }
 }
 
-fn withdraw(name: [Text], context: Context) -> Request {
+fn withdraw(name: [Text], context: names.Context) -> Request {
   if names_nothing(name, context) { return :withdraw(none) }
   match choose(name, context) {
     :choose(choice) => :withdraw(choice)
@@ -275,13 +278,13 @@ fn withdraw(name: [Text], context: Context) -> Request {
 }
 
 // When one Dave writes "same as Dave", he means the other.
-fn same_as(name: [Text], context: Context) -> Request {
+fn same_as(name: [Text], context: names.Context) -> Request {
   members = context.members.members_for(name)
 
   // "Same as Ann now" says more than "same as Ann" if there's a choice called Now.
-  if name.any(word => context.choices.is_name(word))
+  if name.any(word => context.choices.is_one_word_name(word))
       and context.members.span_of(members, name) is some((_, end))
-      and name[end..].any(word => context.choices.is_name(word)) {
+      and name[end..].any(word => context.choices.is_one_word_name(word)) {
     return :unclear(:unknown_member)
   }
 
