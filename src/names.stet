@@ -1,12 +1,12 @@
 // Works out which choice or member some words stand for.
+import ./ballots { Member }
 import ./words
-import ./ballots
 
 const min_abbreviation_chars = 3
 const small_words: List<Text> = ["a", "and", "at", "in", "of", "on", "the", "to"]
 
 // The names that a post can use.
-pub data Context { choices: read Names, members: read Names, author: read ballots.Member }
+pub data Context { choices: read Names, members: read Names, author: read Member }
 
 // One way to write a name: the name itself, or one of its nicknames.
 data Spelling { name: Text, words: List<Text>, initials: List<Text> }

@@ -1,3 +1,6 @@
+import ./ballots { Member }
+import ./clauses { withdrawals }
+import ./names { Names }
 import ./quotations { Quotation }
 
 fn named(all: [Str]) -> Names {

@@ -1,5 +1,6 @@
 // Reads the bold phrases under a quotation, where "+1" is "same as" the member who is quoted.
 import ./ballots { Request }
+import ./doubts
 import ./phrases
 import ./words
 import ./names
@@ -37,7 +38,7 @@ pub fn Quotation.requests(edit self, phrase: Str, context: names.Context) -> Lis
 
   names_a_choice = found is [:choose(_) | :unclear(:ambiguous(_))]
   if names_a_choice or not is_agreeing(all) { return found }
-  if phrases.is_doubting(phrase, "") { return [:unclear(:not_understood)] }
+  if doubts.has_doubting_mark(phrase, "") { return [:unclear(:not_understood)] }
   if @copying is some(known) { return known }
 
   copying = phrases.copying(@name, context)
