@@ -4,7 +4,7 @@ part proofs/count
 import ./ballots { Ballots, Choice, Doubt, Heading, Member, Outcome, Request, Vote }
 import ./bold
 import ./history { Turn, asks_to_vote, fate_of, posts_with, vote_of, votes_after, withdrawn_in }
-import ./names { Names }
+import ./names { Context, Names }
 import ./phrases
 import ./poll { Named, Poll, account_key, are_distinct }
 import ./quotations { Quotation }
@@ -165,7 +165,7 @@ pub fn count(poll: Poll, posts: [Post]) -> Count {
     }
 
     author = roll.admit(post.heading.author)
-    context = names.Context { choices, members: roll.names, author }
+    context = Context { choices, members: roll.names, author }
     heading = Heading { ..post.heading, author }
     found = bold.find(post.text)
     if poll.rulings.get(heading.number) is some(ruling) {
@@ -203,7 +203,7 @@ spec fn has_agreement(found: bold.Bold) -> Bool {
   }
 }
 
-fn read_post(found: bold.Bold, context: names.Context) -> Reading {
+fn read_post(found: bold.Bold, context: Context) -> Reading {
   claim every request in result.requests {
     if request is :choose(choice) { context.choices.has(choice) }
   }
@@ -264,13 +264,7 @@ fn Count.add(edit self, post: Heading, reading: Reading) -> Outcome {
 }
 
 // What the author wrote is only kept to be shown.
-fn Count.add_ruled(
-  edit self,
-  post: Heading,
-  written: bold.Bold,
-  ruling: Ruling,
-  context: names.Context,
-) {
+fn Count.add_ruled(edit self, post: Heading, written: bold.Bold, ruling: Ruling, context: Context) {
   claim @ballots.deadline == old @ballots.deadline
   claim @turns.last() is some(turn) and @turns == old @turns + [turn] and turn.post == post
   claim every _, vote in @ballots.live {

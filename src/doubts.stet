@@ -3,19 +3,20 @@ import unicode
 import ./ballots { Request }
 import ./clauses { Clause }
 import ./names { Context }
+import ./wording { Wording }
 import ./words
 
 // `found` is what the phrase's clauses ask for.
 pub fn is_in_doubt(
   phrase: Str,
-  all: [Text],
+  all: Wording,
   clauses: [Clause],
   found: [Request],
   context: Context,
 ) -> Bool {
   name = if found is [:choose(choice)] { choice[..] } else { "" }
   has_doubting_mark(phrase, name)
-    or is_asking(all, clauses, context)
+    or is_asking(all.words, clauses, context)
     or is_leaving(all, clauses, context)
     or is_listing(phrase, clauses, found, context)
 }
@@ -45,7 +46,7 @@ const doubting_marks =
 fn doubting_marks_in(text: Str) -> Int { text.chars.filter(c => doubting_marks.has(c)).size }
 
 // "Is it the zoo" is a question without its mark, but "Is It Cake Night" may be just a name.
-fn is_asking(all: [Text], clauses: [Clause], context: names.Context) -> Bool {
+fn is_asking(all: [Text], clauses: [Clause], context: Context) -> Bool {
   questions = questions_in(all)
   if questions == 0 { return false }
 
@@ -54,16 +55,17 @@ fn is_asking(all: [Text], clauses: [Clause], context: names.Context) -> Bool {
 
 // A choice's one-word name is no part of a question if it's only written once, so "AM it is" asks
 // nothing, but "Am I down for AM" does.
-fn questions_in_name(clause: Clause, context: names.Context) -> Int {
+fn questions_in_name(clause: Clause, context: Context) -> Int {
   (start, end) = clause.name_span(context) else return 0
+  all = clause.wording.words
   if clause.act is not :same_as
-      and clause.words[start..end] is [word]
-      and context.choices.is_one_word_name(word)
-      and clause.words.count(each => each == word) == 1 {
-    return questions_in(clause.words[max(start - 1, 0)..min(end + 1, clause.words.size)])
+      and all[start..end] is [word]
+      and clause.wording.is_choice(start)
+      and all.count(each => each == word) == 1 {
+    return questions_in(all[max(start - 1, 0)..min(end + 1, all.size)])
   }
 
-  questions_in(clause.words[start..end])
+  questions_in(all[start..end])
 }
 
 fn questions_in(all: [Text]) -> Int {
@@ -77,13 +79,12 @@ fn questions_in(all: [Text]) -> Int {
 
 // "Changing my zoo vote" names the choice that's being left. In "Switching: unvote zoo, vote Lyme",
 // the choice is Lyme.
-fn is_leaving(all: [Text], clauses: [Clause], context: names.Context) -> Bool {
-  if not all.any(is_change) { return false }
+fn is_leaving(all: Wording, clauses: [Clause], context: Context) -> Bool {
+  if not all.words.any(is_change) { return false }
   clause = clauses.last_where(each => each.act is not :same_as) else return false
   (start, end) = clause.name_span(context) else return false
-  all[..clause.start + start].any(
-    word => is_change(word) and not context.choices.is_one_word_name(word)
-  ) and clause.words[end..] is ["vote", ..]
+  all.before(clause.wording.start + start).find_last_set_word(is_change) is not none
+    and clause.wording.words[end..] is ["vote", ..]
 }
 
 fn is_change(word: Str) -> Bool { word is "change" | "changing" | "switch" | "switching" }
@@ -91,13 +92,13 @@ fn is_change(word: Str) -> Bool { word is "change" | "changing" | "switch" | "sw
 const list_marks = ascii_set("/\\|,;+\n")
 
 // "C Zoo" is short for Chester Zoo even if another choice is called C, but "C/Zoo" offers the two.
-fn is_listing(phrase: Str, clauses: [Clause], found: [Request], context: names.Context) -> Bool {
+fn is_listing(phrase: Str, clauses: [Clause], found: [Request], context: Context) -> Bool {
   for at, request in found {
     :choose(choice) = request else continue
     clause = clauses[at]
-    if not clause.words.any(word => context.choices.is_rival(word, choice)) { continue }
+    if not clause.wording.words.any(word => context.choices.is_rival(word, choice)) { continue }
     (start, end) = clause.name_span(context) else continue
-    name = clause.words[start..end]
+    name = clause.wording.words[start..end]
     parts = phrase.split_in(list_marks).map(part => words.split(part))
     return name.any(word => word is "and" | "or")
       or not parts.any(part => words.has_run(part, name))

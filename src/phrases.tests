@@ -1,7 +1,7 @@
 import ./ballots { Member }
-import ./clauses { withdrawals }
 import ./names { Names }
 import ./quotations { Quotation }
+import ./wording { withdrawals }
 
 fn named(all: [Str]) -> Names {
   var names = Names.new()
@@ -14,7 +14,7 @@ fn asked(phrase: Str) -> List<Request> {
   choices = named(["Zoo", "Lyme Park", "Tatton Park", "Same as last year", "Whodunnit? Night"])
   members = named(["Ann Lee", "Anne Roy", "Dave Jones", "Dave Smith"])
   author: Member = "Dave Smith"
-  requests(phrase, names.Context { choices, members, author })
+  requests(phrase, Context { choices, members, author })
 }
 
 test "a vote is a choice, with or without a lead-in" {
@@ -133,7 +133,7 @@ test "a number votes for the choice that has it, unless it has a sign" (number: 
   choices = named(["Route {number} Diner"])
   members = named([])
   author: Member = "Ann"
-  context = names.Context { choices, members, author }
+  context = Context { choices, members, author }
   for plain in ["{number}", "#{number}", "Vote - {number}", "route-{number}", "{number} diner"] {
     expect requests(plain, context) == [:choose("Route {number} Diner")]
   }
@@ -240,7 +240,7 @@ fn asked_of_outings(phrase: Str) -> List<Request> {
   choices = named(Outing.all.map(outing => outing.full_name) + ["Lyme Park", "Tatton Park"])
   members = named(["Ann Lee", "Will Ingram", "Am I Late"])
   author: Member = "Dave Smith"
-  requests(phrase, names.Context { choices, members, author })
+  requests(phrase, Context { choices, members, author })
 }
 
 test "a choice whose vote is being changed never gets it, however that's worded" (
@@ -355,7 +355,7 @@ fn asked_under(name: Str, phrase: Str, outings: [Str] = ["Zoo", "Lyme Park"]) ->
   members = named(["Ann Lee", "Anne Roy", "Dave Jones", "Dave Smith", "Will I"])
   author: Member = "Dave Smith"
   var quotation = Quotation.new(name)
-  quotation.requests(phrase, names.Context { choices, members, author })
+  quotation.requests(phrase, Context { choices, members, author })
 }
 
 test "under a quotation, agreeing copies its member, unless it's in doubt" {
@@ -387,8 +387,7 @@ test "any other phrase reads the same under a quotation" {
   choices = named(["Zoo", "Lyme Park"])
   members = named(["Ann Lee"])
   author: Member = "Dave Smith"
-  expect asked_under("Ann Lee", phrase)
-    == requests(phrase, names.Context { choices, members, author })
+  expect asked_under("Ann Lee", phrase) == requests(phrase, Context { choices, members, author })
 }
 
 test "a phrase that names a choice still names it under a quotation" {
@@ -405,7 +404,7 @@ fn asked_in(outings: [Str], phrase: Str) -> List<Request> {
   choices = named(outings)
   members = named(["Ann Lee"])
   author: Member = "Dave Smith"
-  requests(phrase, names.Context { choices, members, author })
+  requests(phrase, Context { choices, members, author })
 }
 
 // Words that mean something else in a poll with no choice of that name.
