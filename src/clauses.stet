@@ -13,15 +13,13 @@ pub fn Clause.name_span(self, context: Context) -> (Int, Int)? {
   if @act is :same_as {
     context.members.span_of(context.members.members_for(all), all)
   } else {
-    context.choices.span_of(context.choices.choices_for(all), all)
+    context.choices.span_of(@wording.meant(), all)
   }
 }
 
 pub fn clauses_in(all: Wording) -> List<Clause> {
   // A choice may be called "Same as last year".
-  if not all.choices.in_full(all.words).is_empty() and not all.passes_for_choice() {
-    return [Clause { act: :choose, wording: all }]
-  }
+  if all.is_name_in_full() { return [Clause { act: :choose, wording: all }] }
 
   if all.cut_withdrawal() is some((opening, rest)) {
     // "Unvote Zoo, vote Lyme" asks for two things, but "withdraw my vote for Zoo" only for one.

@@ -61,7 +61,13 @@ pub fn Names.written_in(self, phrase: [Text]) -> List<Text> {
 pub fn Names.choices_for(self, phrase: [Text]) -> List<Text> {
   claim every name in result { @has(name) }
 
-  in_full = @in_full(phrase)
+  @choices_given(@in_full(phrase), phrase)
+}
+
+// Like `choices_for`, for a caller that has already looked up the phrase's names `in_full`.
+pub fn Names.choices_given(self, take in_full: List<Text>, phrase: [Text]) -> List<Text> {
+  claim every name in result { in_full.has(name) or @has(name) }
+
   core = words.core(phrase)
   if not in_full.is_empty() or not core.any(is_telling) { return @alone_in(in_full, phrase) }
 

@@ -60,8 +60,7 @@ fn looks_like_vote(all: [Text], context: Context) -> Bool {
 }
 
 fn choose(name: Wording) -> Request {
-  if name.passes_for_choice() { return :unclear(:not_understood) }
-  match name.choices.choices_for(name.words) {
+  match name.meant() {
     [] => :unclear(:not_understood)
     [choice] => :choose(choice)
     several => :unclear(:ambiguous(several))

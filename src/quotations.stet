@@ -3,7 +3,7 @@ import ./ballots { Request }
 import ./doubts
 import ./phrases
 import ./words
-import ./names
+import ./names { Context }
 
 // Only the name in a quotation's tag is read, and never its words. `copying` is kept, so that a
 // long name isn't read again for each "+1".
@@ -16,7 +16,7 @@ pub spec fn agrees(all: [Text]) -> Bool {
   all == ["+1"] or all == ["same"] or all == ["same", "here"] or all == ["me", "too"]
 }
 
-pub fn Quotation.requests(edit self, phrase: Str, context: names.Context) -> List<Request> {
+pub fn Quotation.requests(edit self, phrase: Str, context: Context) -> List<Request> {
   claim every request in result {
     if request is :choose(choice) { context.choices.has(choice) }
   }

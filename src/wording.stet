@@ -59,16 +59,28 @@ pub fn Wording.cut_withdrawal(self) -> ([Text], Wording)? {
   (@words[start..end], @from(end))
 }
 
-// These words begin as "cancel my vote" or "withdraw vote" does, so the first one isn't a choice.
-fn is_about_vote(rest: [Text]) -> Bool {
-  rest is [_, "vote", ..] | [_, "my", "vote", ..] and withdrawing_words.has(rest[0])
+pub fn Wording.is_name_in_full(self) -> Bool { @in_full() is some([_, ..]) }
+
+// Every choice that the words could stand for.
+pub fn Wording.meant(self) -> List<Text> {
+  in_full = @in_full() else return []
+  @choices.choices_given(in_full, @words)
 }
 
-// "Cancel my vote" looks like the choice Cancel and a sign-off.
-pub fn Wording.passes_for_choice(self) -> Bool {
-  if not @words.any(word => withdrawing_words.has(word)) { return false }
+// The choices that the words spell out, or none if they can't stand for a choice even as its
+// abbreviation. "Cancel my vote" only looks like the choice Cancel and a sign-off, though "Cancel
+// vote of thanks" may be a name of its own.
+fn Wording.in_full(self) -> List<Text>? {
+  named = @choices.in_full(@words)
+  if named.is_empty() or not @words.any(word => withdrawing_words.has(word)) { return named }
+
   rest = words.without_lead_in(@words)
-  if not is_about_vote(rest) or words.without_sign_off(rest).size > 1 { return false }
-  named = @choices.in_full(rest[..1])
-  not named.is_empty() and @choices.in_full(@words) == named
+  is_only_about_vote = is_about_vote(rest) and words.without_sign_off(rest).size == 1
+  if is_only_about_vote and @choices.in_full(rest[..1]) == named { none } else { named }
+}
+
+// In words that begin as "cancel my vote" or "withdraw vote" does, the first is a set word whatever
+// the choices are called. No other module has to know of this exception.
+fn is_about_vote(rest: [Text]) -> Bool {
+  rest is [_, "vote", ..] | [_, "my", "vote", ..] and withdrawing_words.has(rest[0])
 }
