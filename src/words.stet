@@ -26,7 +26,7 @@ fn words_of(chars: [Char]) -> List<Text> {
   spaced.words().map(word => copy word)
 }
 
-fn is_letter_or_digit(c: Char) -> Bool { unicode.is_letter(c) or unicode.is_digit(c) }
+pub fn is_letter_or_digit(c: Char) -> Bool { unicode.is_letter(c) or unicode.is_digit(c) }
 
 // "+ 1" and "➕1" become "+1". A minus is only joined to a number that's alone, since in
 // "Vote - 1 May" it's a dash.

@@ -58,7 +58,7 @@ spec fn depth(tokens: [Token], tag: Tag) -> Int {
   max(depth(tokens[..tokens.size - 1], tag) + surplus([last], tag), 0)
 }
 
-// Bold that's overridden at some point of a post is so at the same point of the author's own part.
+// Bold that's overridden at some point of a post is so at the same point of what's uncovered.
 proof fn override_is_kept(tokens: [Token], at: Int) {
   require 0 <= at <= tokens.size
 
