@@ -77,37 +77,47 @@ fn is_overridden_by_strikeout(tokens: [Token]) -> Bool {
 }
 
 // Code hides the quotation tags in it, so code that begins or ends in a quotation can swallow the
-// author's own text, or let it out of their own code. This follows the author's tags alone, taking
-// each quotation to end at its [/quote] even in code, and compares the two readings.
+// author's own text, or let it out of their own code. That has happened if, somewhere outside the
+// quotations, bold counts as the forum reads the tags but not by the author's alone, or the other
+// way around.
 fn is_overridden_by_code(tokens: [Token]) -> Bool {
   if not tokens.any(token => token is :shown_open(:quote) | :shown_close(:quote)) { return false }
 
-  every_tag = tokens.map(as_if_not_shown)
-  (ends_in_all, ends_outside_code) = (unpaired_ends_after(every_tag), unpaired_ends_after(tokens))
-  var depths = Depths {}, own = Depths {}, before_code = Depths {}
+  later = later_ends(tokens)
+  var forum = Depths {}, own = OwnTags {}
   for position, token in tokens {
-    if token is :open(:code) and depths.code == 0 { before_code = own }
-    is_end_of_code = token is :close(:code) and depths.code == 1
-    was_outside = not own.is_quoted()
-
-    // The author's own [noparse] may show a [code], or the other way around.
-    is_only_shown = token is :shown_open(:code) | :shown_close(:code) and before_code.quote == 0
-    if not is_only_shown { own.pass_if_own(every_tag[position]) }
-    depths.pass(token)
-
-    // A lone [quote] or [/quote] in the code was just an example if counting it would leave this
-    // [/code] or a later [/quote] unpaired, or if both are in the author's own code.
-    if is_end_of_code and own.quote != before_code.quote {
-      is_paired = not was_outside and own.quote == ends_in_all[position]
-      if not is_paired or (depths.quote == 0 and ends_outside_code[position] == 0) {
-        own = before_code
-      }
-    }
-
-    if own.quote == 0 and own.shows_bold() != depths.shows_bold() { return true }
+    own.pass(token, forum, later[position])
+    forum.pass(token)
+    if own.depths.quote == 0 and own.depths.shows_bold() != forum.shows_bold() { return true }
   }
 
   false
+}
+
+// Follows the author's own tags alone, taking each quotation to end at its [/quote] even in code.
+// `before_code` is how they stood when the forum's latest stretch of code began.
+data OwnTags { depths: Depths = Depths {}, before_code: Depths = Depths {} }
+
+// `forum` is how the tags stand for the forum, just before this token.
+fn OwnTags.pass(edit self, token: Token, forum: Depths, later: LaterEnds) {
+  if token is :open(:code) and forum.code == 0 { @before_code = @depths }
+  match token {
+    :close(:code) if forum.code == 1 and @has_counted_an_example(forum, later) =>
+      @depths = @before_code
+    // The author's own [noparse] may show a [code], or the other way around.
+    :shown_open(:code) | :shown_close(:code) if @before_code.quote == 0 => {}
+    else => @depths.pass_if_own(as_if_not_shown(token))
+  }
+}
+
+// Whether the code that ends here showed a lone [quote] or [/quote] that was only an example. It
+// was if it can't pair with the tags after the code, or only with another in the author's own code.
+fn OwnTags.has_counted_an_example(self, forum: Depths, later: LaterEnds) -> Bool {
+  has_lone_tag = @depths.quote != @before_code.quote
+  leaves_code_unpaired = not @depths.is_quoted()  // This [/code] would close nothing.
+  leaves_quotation_unpaired = @depths.quote != later.anywhere
+  pairs_only_in_own_code = forum.quote == 0 and later.outside_code == 0
+  has_lone_tag and (leaves_code_unpaired or leaves_quotation_unpaired or pairs_only_in_own_code)
 }
 
 fn Depths.shows_bold(self) -> Bool { @bold > 0 and not @is_hidden() }
@@ -126,14 +136,26 @@ fn as_if_not_shown(token: Token) -> Token {
   }
 }
 
-// For each token, how many of the later [/quote]s have no later [quote] to pair with.
-fn unpaired_ends_after(tokens: [Token]) -> List<Int> {
-  var counts = List.filled(tokens.size, 0), unpaired = 0
+// How many of the [/quote]s after a token have no [quote] after it to pair with.
+data LaterEnds { anywhere: Int = 0, outside_code: Int = 0 }
+
+fn later_ends(tokens: [Token]) -> List<LaterEnds> {
+  var ends = LaterEnds {}
+  var by_position = List.filled(tokens.size, ends)
   for position, token in reverse tokens {
-    counts[position] = unpaired
-    if token is :close(:quote) { unpaired += 1 }
-    if token is :open(:quote) and unpaired > 0 { unpaired -= 1 }
+    by_position[position] = ends
+    ends.anywhere = unpaired_with(as_if_not_shown(token), ends.anywhere)
+    ends.outside_code = unpaired_with(token, ends.outside_code)
   }
 
-  counts
+  by_position
+}
+
+// How many [/quote]s are unpaired from this token on, given how many are after it.
+fn unpaired_with(token: Token, after: Int) -> Int {
+  match token {
+    :close(:quote) => after + 1
+    :open(:quote) if after > 0 => after - 1
+    else => after
+  }
 }
