@@ -1,17 +1,17 @@
 // Goes through the thread a post at a time, and keeps all that the tally has to mention.
 part proofs/count
 
-import ./ballots { Ballots, Choice, Doubt, Heading, Member, Outcome, Request, Vote }
+import ./ballots { Ballots, Choice, Doubt, Heading, Member, Outcome, Vote }
 import ./bold
 import ./history { Turn, asks_to_vote, fate_of, posts_with, vote_of, votes_after, withdrawn_in }
-import ./names { Context, Names }
+import ./names { Context }
 import ./phrases
-import ./poll { Named, Poll, account_key, are_distinct }
-import ./quotations { Quotation }
+import ./poll { Poll, account_key, is_listed, names_of }
+import ./readings { Reading, has_agreement, read_post }
+import ./accounts { Roll, is_owner }
 import ./rulings { Ruling }
 import ./tags
 import ./thread { Post }
-import ./words
 
 pub data Unclear { post: Heading, phrases: List<Text>, doubt: Doubt }
 pub data Emphasis { post: Int, phrase: Text }
@@ -42,25 +42,6 @@ pub type Count {
   }
 
   claim @last_post == @turns.last_where(turn => turn.post.posted <= @ballots.deadline)?.post.number
-
-spec fn is_listed(listed: [Named], name: Text) -> Bool {
-  any named in listed { named.name == name }
-}
-
-spec fn has_account(member: Named, key: Text) -> Bool {
-  account_key(member.name) == key
-    or any other in member.other_accounts { account_key(other) == key }
-}
-
-// A listed account belongs to a member whom it's listed for, and any other to one of its own name.
-// Plain nicknames have no part in it.
-spec fn is_owner(listed: [Named], member: Member, key: Text) -> Bool {
-  if any named in listed { has_account(named, key) } {
-    any named in listed { named.name == member and has_account(named, key) }
-  } else {
-    account_key(member) == key
-  }
-}
 
 // This is what became of the last of these posts.
 spec fn is_effect(effect: Effect, deadline: Moment, turns: [Turn]) -> Bool {
@@ -192,44 +173,6 @@ fn check_posts_exist(by_post: Map<Int, Ruling>, posts: [Post]) {
   }
 }
 
-// A post's bold phrases, divided by whether they ask for anything.
-data Reading { requests: List<Request> = [], phrases: List<Text> = [], emphasis: List<Text> = [] }
-
-// There's a "+1", or a phrase like it, under a quotation.
-spec fn has_agreement(found: bold.Bold) -> Bool {
-  any passage in found.passages {
-    passage.under is not none
-      and any phrase in passage.phrases { quotations.agrees(words.split(phrase)) }
-  }
-}
-
-fn read_post(found: bold.Bold, context: Context) -> Reading {
-  claim every request in result.requests {
-    if request is :choose(choice) { context.choices.has(choice) }
-  }
-
-  claim if has_agreement(found) { asks_to_vote(result.requests) }
-
-  if found.is_broken { return Reading { requests: [:unclear(:broken_tags)] } }
-
-  var reading = Reading {}
-  for passage in found.passages {
-    if passage.under is some(name) {
-      var quotation = Quotation.new(name)
-      for phrase in passage.phrases { reading.add(phrase, quotation.requests(phrase, context)) }
-    } else {
-      for phrase in passage.phrases { reading.add(phrase, phrases.requests(phrase, context)) }
-    }
-  }
-
-  reading
-}
-
-fn Reading.add(edit self, phrase: Text, take requests: List<Request>) {
-  if requests.is_empty() { @emphasis.push(phrase) } else { @phrases.push(phrase) }
-  @requests.append(requests)
-}
-
 fn Count.add(edit self, post: Heading, reading: Reading) -> Outcome {
   claim @ballots.deadline == old @ballots.deadline
   claim @turns == old @turns + [Turn { post, requests: reading.requests }]
@@ -309,82 +252,4 @@ pub fn Count.sequel(self, post: Heading) -> Sequel {
     (none, some(number)) if number > post.number => :withdrew_since(number)
     (none, _) => :no_vote
   }
-}
-
-fn names_of(listed: [Named]) -> Names {
-  claim every name: Text {
-    if result.has(name) { is_listed(listed, name) }
-  }
-
-  var all = Names.new()
-  for named in listed {
-    for spelling in named.spellings() { all.add(named.name, spelling) }
-  }
-
-  all
-}
-
-// The members who are listed or have posted so far. Later arrivals are left out, so that a second
-// Dave can't make an earlier "same as Dave" ambiguous.
-type Roll { by_account: Map<Text, Member>, names: Names }
-
-spec fn Roll.is_sound(self, listed: [Named]) -> Bool {
-  (every key, member in @by_account { is_owner(listed, member, key) }) and every key: Text {
-    @by_account.has(key) or not any named in listed { has_account(named, key) }
-  }
-}
-
-fn Roll.new(listed: [Named]) -> Roll {
-  claim result.is_sound(listed)
-
-  var by_account = Map<Text, Member>()
-  for member in listed {
-    spec earlier = by_account
-    accounts = member.accounts()
-    for done, account in accounts {
-      invariant every key, owner in by_account { is_owner(listed, owner, key) }
-      invariant every key, _ in earlier { by_account.has(key) }
-      invariant every each in accounts[..done] { by_account.has(account_key(each)) }
-
-      by_account[account_key(account)] = member.name
-    }
-  }
-
-  Roll { by_account, names: names_of(listed) }
-}
-
-fn Roll.owner(self, account: Str) -> Member? { @by_account.get(account_key(account)) }
-
-// Returns the member who posts under this name, who is added if they're new.
-fn Roll.admit(edit self, author: Str) -> Member {
-  key = account_key(author)
-  if @by_account.get(key) is some(member) { return member }
-  @by_account[key] = author
-  @names.add(author, author)
-  author
-}
-
-pub data Standing { choice: Choice, votes: List<Vote> }
-
-// Most votes first. Choices that are level keep their order.
-pub fn standings(ballots: Ballots, choices: [Named]) -> List<Standing> {
-  claim result.size == choices.size
-  claim every named in choices {
-    any standing in result { standing.choice == named.name }
-  }
-
-  claim every standing in result { standing.votes == ballots.votes_for(standing.choice) }
-  claim every i in 1..result.size { result[i - 1].votes.size >= result[i].votes.size }
-
-  // Each live vote is counted once.
-  claim if are_distinct(choices)
-      and every _, vote in ballots.live { is_listed(choices, vote.choice) } {
-    result.sum(standing => standing.votes.size) == ballots.live.size
-  }
-
-  unsorted =
-    choices.map(named => Standing { choice: named.name, votes: ballots.votes_for(named.name) })
-  proof votes_add_up(ballots.live.values(), choices)
-
-  unsorted.sorted_by(standing => -standing.votes.size)
 }

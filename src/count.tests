@@ -1,4 +1,5 @@
 import ./poll as poll_file
+import ./standings { standings }
 
 const poll_text = """
   deadline: 2027-03-12 20:00

@@ -2,6 +2,7 @@
 // rulings.
 import unicode
 import ./input { Mistake }
+import ./names { Names }
 import ./rulings { Kind, Ruling }
 import ./words
 
@@ -14,6 +15,23 @@ pub data Named {
 pub fn Named.spellings(self) -> List<Text> { [@name] + @nicknames }
 
 pub fn Named.accounts(self) -> List<Text> { [@name] + @other_accounts }
+
+pub spec fn is_listed(listed: [Named], name: Text) -> Bool {
+  any named in listed { named.name == name }
+}
+
+pub fn names_of(listed: [Named]) -> Names {
+  claim every name: Text {
+    if result.has(name) { is_listed(listed, name) }
+  }
+
+  var all = Names.new()
+  for named in listed {
+    for spelling in named.spellings() { all.add(named.name, spelling) }
+  }
+
+  all
+}
 
 pub data Poll {
   title: Text,

@@ -126,15 +126,3 @@ pub proof fn sequel_is_true(counted: Count, at: Int) {
     history.vote_stands(deadline, turns, 0, author)
   }
 }
-
-proof fn votes_add_up(votes: [Vote], choices: [Named]) {
-  claim if are_distinct(choices) {
-    choices.sum(named => votes.count(vote => vote.choice == named.name))
-      == votes.count(vote => is_listed(choices, vote.choice))
-  }
-
-  if choices.last() is some(last) and are_distinct(choices) {
-    rest = choices[..choices.size - 1]
-    votes_add_up(votes, rest)
-  }
-}
