@@ -1,28 +1,19 @@
 // Goes through the thread a post at a time, and keeps all that the tally has to mention.
 part proofs/count
 
-import ./ballots { Ballots, Choice, Doubt, Heading, Member, Outcome, Vote }
+import ./ballots { Ballots, Doubt, Heading, Member, Outcome, Vote }
 import ./bold
-import ./history { Turn, asks_to_vote, fate_of, posts_with, vote_of, votes_after, withdrawn_in }
+import ./history { Turn, asks_to_vote, posts_with, votes_after, withdrawn_in }
 import ./names { Context }
-import ./phrases
 import ./poll { Poll, account_key, is_listed, names_of }
 import ./readings { Reading, has_agreement, read_post }
 import ./accounts { Roll, is_owner }
-import ./rulings { Ruling }
+import ./rulings { Ruled, Ruling, is_effect }
 import ./tags
 import ./thread { Post }
 
 pub data Unclear { post: Heading, phrases: List<Text>, doubt: Doubt }
 pub data Emphasis { post: Int, phrase: Text }
-
-// A post that was ruled on. `phrases` is the bold that its author wrote.
-pub data Ruled { post: Heading, phrases: List<Text>, effect: Effect, note: Text? }
-pub type Effect = voted(Choice) | withdrew | ignored
-
-// A ruling that doesn't fit the thread, so that there's no count.
-pub data Refusal { ruling: Ruling, flaw: Flaw }
-pub type Flaw = no_such_post | written_by(Member) | late | unclear(Doubt)
 
 pub type Count {
   pub readonly ballots: Ballots,
@@ -42,26 +33,6 @@ pub type Count {
   }
 
   claim @last_post == @turns.last_where(turn => turn.post.posted <= @ballots.deadline)?.post.number
-
-// This is what became of the last of these posts.
-spec fn is_effect(effect: Effect, deadline: Moment, turns: [Turn]) -> Bool {
-  turn = turns.last() else return false
-  live = votes_after(deadline, turns[..turns.size - 1])
-  fate = fate_of(deadline, live, turn)
-  match effect {
-    :voted(choice) => fate is :voted and vote_of(live, turn)?.choice == choice
-    :withdrew => fate is :withdrew
-    :ignored => fate is :nothing
-  }
-}
-
-// The entry is for the last of these posts, and says truly what the ruling made of it.
-spec fn Ruled.reports(self, ruling: Ruling, deadline: Moment, turns: [Turn]) -> Bool {
-  turns.last()?.post == @post
-    and @note == ruling.note
-    and (@effect is :ignored) == (ruling.words is none)
-    and is_effect(@effect, deadline, turns)
-}
 
 pub fn count(poll: Poll, posts: [Post]) -> Count {
   // Only a ruling can be refused.
@@ -124,7 +95,7 @@ pub fn count(poll: Poll, posts: [Post]) -> Count {
   }
 
   // This comes first, since a ruling that misses its post can make a later one look wrong.
-  check_posts_exist(poll.rulings, posts)
+  rulings.check_posts_exist(poll.rulings, posts)
 
   choices = names_of(poll.choices)
   var roll = Roll.new(poll.members), so_far = Count { ballots: Ballots.new(poll.deadline) }
@@ -150,7 +121,7 @@ pub fn count(poll: Poll, posts: [Post]) -> Count {
     heading = Heading { ..post.heading, author }
     found = bold.find(post.text)
     if poll.rulings.get(heading.number) is some(ruling) {
-      if roll.owner(ruling.name) != author { fail Refusal { ruling, flaw: :written_by(author) } }
+      ruling.check_author(author, named: roll.owner(ruling.name))
       so_far.add_ruled(heading, found, ruling, context)
     } else {
       _ = so_far.add(heading, read_post(found, context))
@@ -158,19 +129,6 @@ pub fn count(poll: Poll, posts: [Post]) -> Count {
   }
 
   so_far
-}
-
-fn check_posts_exist(by_post: Map<Int, Ruling>, posts: [Post]) {
-  claim succeeds == every number, _ in by_post {
-    any post in posts { post.heading.number == number }
-  }
-
-  if by_post.is_empty() { return }
-
-  numbers = Set.of(posts.map(post => post.heading.number))
-  for number, ruling in by_post {
-    if not numbers.has(number) { fail Refusal { ruling, flaw: :no_such_post } }
-  }
 }
 
 fn Count.add(edit self, post: Heading, reading: Reading) -> Outcome {
@@ -206,7 +164,6 @@ fn Count.add(edit self, post: Heading, reading: Reading) -> Outcome {
   outcome
 }
 
-// What the author wrote is only kept to be shown.
 fn Count.add_ruled(edit self, post: Heading, written: bold.Bold, ruling: Ruling, context: Context) {
   claim @ballots.deadline == old @ballots.deadline
   claim @turns.last() is some(turn) and @turns == old @turns + [turn] and turn.post == post
@@ -222,24 +179,9 @@ fn Count.add_ruled(edit self, post: Heading, written: bold.Bold, ruling: Ruling,
       and ruled.reports(ruling, @ballots.deadline, @turns)
   }
 
-  effect = if ruling.words is some(words) {
-    match @add(post, Reading { requests: phrases.requests(words, context) }) {
-      :voted(vote) => Effect.voted(vote.choice)
-      :withdrew => Effect.withdrew
-      :unclear(doubt) => fail Refusal { ruling, flaw: :unclear(doubt) }
-      :nothing if @ballots.is_in_time(post) => fail Refusal {
-        ruling,
-        flaw: :unclear(:not_understood),
-      }
-      :nothing | :late => fail Refusal { ruling, flaw: :late }
-    }
-  } else {
-    _ = @add(post, Reading {})
-    Effect.ignored
-  }
-
-  shown: List<Text> = if written.is_broken { [] } else { written.phrases() }
-  @ruled.push(Ruled { post, phrases: shown, effect, note: ruling.note })
+  outcome = @add(post, ruling.reading(context))
+  effect = ruling.effect(outcome, is_in_time: @ballots.is_in_time(post))
+  @ruled.push(ruling.entry(post, written, effect))
 }
 
 // What the tally says of a member's vote, beside a post of theirs that's unclear or ruled on.

@@ -5,9 +5,10 @@ import printf
 import unicode
 import zone
 import ./ballots { Doubt, Heading, Vote }
-import ./count { Count, Refusal, Ruled, Sequel, Unclear }
+import ./count { Count, Sequel, Unclear }
 import ./input { Mistake }
 import ./poll { Poll }
+import ./rulings { Refusal, Ruled }
 import ./standings { Standing, standings }
 
 const max_excerpt_size = 60  // in the characters that a reader sees
