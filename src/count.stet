@@ -184,6 +184,12 @@ fn Count.add_ruled(edit self, post: Heading, written: bold.Bold, ruling: Ruling,
   @ruled.push(ruling.entry(post, written, effect))
 }
 
+// This relies on the posts' numbers rising, as they do in a thread file.
+pub fn Count.is_ruled(self, number: Int) -> Bool {
+  at = @ruled.partition_point(ruled => ruled.post.number < number)
+  @ruled.get(at)?.post.number == number
+}
+
 // What the tally says of a member's vote, beside a post of theirs that's unclear or ruled on.
 pub type Sequel = stands(Vote) | no_vote | voted_since(Int) | withdrew_since(Int)
 

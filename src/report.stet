@@ -35,10 +35,10 @@ pub fn tally(poll: Poll, count: Count, unruled: Count) -> Text {
   ranked = standings(count.ballots, poll.choices)
   sections = [
     introduction(poll, count),
-    ranked.map(standing => standing_lines(standing, poll)).join("\n"),
+    ranked.map(standing => standing_lines(standing, count)).join("\n"),
     verdict(ranked),
     section("Organiser's rulings", ruling_lines(poll, count, unruled)),
-    section("Withdrawn", withdrawals(count, poll)),
+    section("Withdrawn", withdrawals(count)),
     section("Unclear votes", count.unclear.map(unclear => unclear_line(unclear, count)).join("\n")),
     section(
       "After the deadline",
@@ -70,26 +70,26 @@ fn introduction(poll: Poll, count: Count) -> Text {
   "[b]{plain(poll.title)}[/b]\nDeadline: {plain(deadline)}. {extent}"
 }
 
-fn standing_lines(standing: Standing, poll: Poll) -> Text {
+fn standing_lines(standing: Standing, count: Count) -> Text {
   claim is_inert(result)
 
   line = "[b]{plain(standing.choice)}: {standing.votes.size.with_noun("vote", "votes")}[/b]"
   if standing.votes.is_empty() {
     line
   } else {
-    "{line} - {standing.votes.map(vote => supporter(vote, poll)).join(", ")}"
+    "{line} - {standing.votes.map(vote => supporter(vote, count)).join(", ")}"
   }
 }
 
-fn supporter(vote: Vote, poll: Poll) -> Text {
+fn supporter(vote: Vote, count: Count) -> Text {
   claim is_inert(result)
 
   copying = if vote.copied_from is some(other) { ", same as {plain(other)}" } else { "" }
-  credit(vote.member, vote.post, "{copying}{ruled_mark(vote.post, poll)}")
+  credit(vote.member, vote.post, "{copying}{ruled_mark(vote.post, count)}")
 }
 
-fn ruled_mark(post: Int, poll: Poll) -> Str {
-  if poll.rulings.has(post) { ", ruled" } else { "" }
+fn ruled_mark(post: Int, count: Count) -> Str {
+  if count.is_ruled(post) { ", ruled" } else { "" }
 }
 
 fn verdict(ranked: [Standing]) -> Text {
@@ -133,11 +133,11 @@ fn ruling_line(ruled: Ruled, count: Count) -> Text {
   }
 }
 
-fn withdrawals(count: Count, poll: Poll) -> Text {
+fn withdrawals(count: Count) -> Text {
   claim is_inert(result)
 
   in_order = count.withdrawals.entry_list().sorted_by(entry => entry.value)
-  in_order.map(entry => credit(entry.key, entry.value, ruled_mark(entry.value, poll))).join(", ")
+  in_order.map(entry => credit(entry.key, entry.value, ruled_mark(entry.value, count))).join(", ")
 }
 
 fn unclear_line(unclear: Unclear, count: Count) -> Text {
