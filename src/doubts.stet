@@ -1,7 +1,7 @@
 // The four reasons for doubting a phrase that would otherwise ask for something.
 import unicode
 import ./ballots { Request }
-import ./clauses { Clause }
+import ./grammar { Clause }
 import ./names { Context }
 import ./wording { Wording }
 import ./words

@@ -1,6 +1,6 @@
 // Reads a bold phrase as what it asks for.
 import ./ballots { Request }
-import ./clauses { Clause, clauses_in }
+import ./grammar { Clause, clauses_in }
 import ./doubts { is_in_doubt }
 import ./names { Context }
 import ./wording { Wording }
