@@ -42,14 +42,6 @@ pub fn Ballots.is_in_time(self, post: Heading) -> Bool { post.posted <= @deadlin
 
 pub fn Ballots.choice_of(self, member: Member) -> Choice? { @live.get(member)?.choice }
 
-spec fn Ballots.asks_for(self, request: Request, choice: Choice) -> Bool {
-  match request {
-    :choose(named) => named == choice
-    :same_as(other) => @live.get(other) is some(theirs) and theirs.choice == choice
-    :withdraw(_) | :unclear(_) => false
-  }
-}
-
 // What a post should do, said without `decide` and `resolve`. `live` is the votes just before it.
 
 // The choice that a request names or copies.
@@ -108,22 +100,6 @@ pub fn Ballots.cast(edit self, post: Heading, requests: [Request]) -> Outcome {
 
   claim (result is :nothing) == requests.is_empty()
   claim (result is :late) == (not is_in_time and not requests.is_empty())
-  claim if is_in_time and requests.any(request => request is :unclear(_)) { result is :unclear(_) }
-
-  // A post that asks for one clear thing gets it.
-  claim if is_in_time and requests is [request] {
-    match request {
-      :choose(choice) => @choice_of(post.author) == choice
-      :same_as(other) => if before.live.get(other) is some(theirs) {
-        @choice_of(post.author) == theirs.choice
-      } else {
-        result is :unclear(_)
-      }
-      :withdraw(none) => result is :withdrew
-      :withdraw(some(choice)) => (result is :withdrew) == (before.choice_of(post.author) == choice)
-      :unclear(_) => true
-    }
-  }
 
   // However many things a post asks for, it takes effect just when it's clear.
   claim (result is :unclear(_)) == (is_in_time and not is_clear(live, post.author, requests))
@@ -131,26 +107,18 @@ pub fn Ballots.cast(edit self, post: Heading, requests: [Request]) -> Outcome {
     @choice_of(post.author) == wanted(live, last)
   }
 
-  // A vote never goes against any choice that its post named or copied.
-  claim if result is :voted(vote) {
-    every request in requests {
-      request is :withdraw(_) or before.asks_for(request, vote.choice)
-    }
-  }
-
-  // If a vote is shown as "same as" someone, the post said so, and that was their choice.
+  // A vote is shown as "same as" someone just when the post's first vote copies them.
   claim if result is :voted(vote) { vote.copied_from == copied_member(requests) }
-  claim if result is :voted(vote) and vote.copied_from is some(other) {
-    requests.has(:same_as(other)) and before.choice_of(other) == vote.choice
-  }
 
-  // Nobody is given a choice that they didn't ask for, or loses a vote without withdrawing it.
-  claim if result is :voted(vote) {
-    any request in requests { before.asks_for(request, vote.choice) }
-  }
-
-  claim if result is :withdrew {
-    every request in requests { request is :withdraw(_) }
+  // Whatever `is_clear` allows, nobody is given a choice that they didn't ask for or that goes
+  // against another in their post, and nobody loses a vote without withdrawing it.
+  claim match result {
+    :voted(vote) => (any request in requests { wanted(live, request) == vote.choice })
+      and every request in requests {
+        request is :withdraw(_) or wanted(live, request) == vote.choice
+      }
+    :withdrew => every request in requests { request is :withdraw(_) }
+    :nothing | :late | :unclear(_) => true
   }
 
   if requests.is_empty() { return :nothing }
