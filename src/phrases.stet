@@ -17,6 +17,10 @@ pub fn requests(phrase: Str, context: Context) -> List<Request> {
 
 // Like `requests`, for a phrase that has already been split into `all` of its words.
 pub fn requests_in(phrase: Str, all: [Text], context: Context) -> List<Request> {
+  claim every request in result {
+    if request is :choose(choice) { context.choices.has(choice) }
+  }
+
   whole = Wording { words: all, choices: context.choices }
   read_phrase(phrase, whole, clauses_in(whole), context)
 }
