@@ -1,3 +1,4 @@
+import ./helpers { thread_of }
 import ./poll as poll_file
 import ./standings { standings }
 
@@ -9,18 +10,9 @@ const poll_text = """
   member: Margaret = @Mags
   """
 
-// Counts posts that are given as (author, text), which are numbered from 1 and are all in time.
 fn counted(posts: [(Str, Str)], text_of_poll: Str = poll_text) -> Count {
   poll = poll_file.parse(text_of_poll) catch _ { panic("the poll is valid") }
-  var numbered = List<Post>()
-  for index, (author, text) in posts {
-    numbered.push(Post {
-      heading: Heading { number: index + 1, author, posted: poll.deadline },
-      text,
-    })
-  }
-
-  count(poll, numbered)
+  count(poll, thread_of(posts))
 }
 
 fn Count.summary(self) -> Text {
@@ -89,9 +81,7 @@ test "the standings have every choice, most votes first" {
 // What Ann's vote is after these two posts of hers, in a poll with these choices.
 fn vote_after(choices: [Str], first: Str, second: Str) -> Text {
   listed = choices.map(choice => "choice: {choice}\n").join("")
-  poll = poll_file.parse("deadline: 2027-03-12 20:00\n{listed}")
-  posts = thread.parse("#1 Ann, 2027-03-01 09:00\n {first}\n#2 Ann, 2027-03-01 09:00\n {second}")
-  count(poll, posts).summary()
+  counted([("Ann", first), ("Ann", second)], "deadline: 2027-03-12 20:00\n{listed}").summary()
 }
 
 test "a word that two choices share leaves the earlier vote, even after \"Go\" or \"New\"" {

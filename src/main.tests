@@ -1,5 +1,6 @@
 // These tests run the real main on a simulated machine.
 import server/scenarios { CommandResult, run_command, write_file }
+import ./helpers { thread_file_of }
 import ./model
 
 const example_poll: [u8] = embed "../example/poll.txt"
@@ -119,19 +120,10 @@ const two_choices = "deadline: 2027-03-12 20:00\nchoice: Chester Zoo\nchoice: Ly
 // What's printed below the deadline, without the blank lines, for posts that are given as (author,
 // text).
 fn tally_lines_in(listed: Str, posts: [(Str, Str)]) -> List<Text> {
-  var thread_text = "", printed = ""
-  for index, (author, text) in posts {
-    thread_text.add("#{index + 1} {author}, 2027-03-01 09:00\n  {text}\n")
-  }
+  run = run_with("deadline: 2027-03-12 20:00\n{listed}", thread_file_of(posts))
+  expect run.exit_code == 0 and run.stderr == ""
 
-  scenarios.run(main, autostart: false, () => {
-    write_file("poll", "deadline: 2027-03-12 20:00\n{listed}")
-    run = run_command("poll", input: thread_text)
-    expect run.exit_code == 0 and run.stderr == ""
-    printed = run.stdout
-  })
-
-  lines = printed.lines().filter(line => not line.is_empty())
+  lines = run.stdout.lines().filter(line => not line.is_empty())
   lines[3..lines.size - 1].map(line => copy line)
 }
 

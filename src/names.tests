@@ -1,6 +1,7 @@
+import ./helpers { named }
+
 fn outings() -> Names {
-  var names = Names.new()
-  for name in [
+  var names = named([
     "Chester",
     "Chester Zoo",
     "Lyme Park",
@@ -11,10 +12,7 @@ fn outings() -> Names {
     "Museum of Science and Industry",
     "Nottingham Castle",
     "Canal Night Out",
-  ] {
-    names.add(name, name)
-  }
-
+  ])
   names.add("Lyme Park", "Pemberley")
   names.add("Lyme Park", "Lyme Hall")
   names
@@ -59,12 +57,6 @@ test "everyday words, scraps and negations stand for nothing" {
     "zoo or lyme",
   )
   expect meaning(phrase) == ""
-}
-
-fn named(all: [Str]) -> Names {
-  var names = Names.new()
-  for name in all { names.add(name, name) }
-  names
 }
 
 test "a name as it's written beats one with a lead-in, which beats a longer one" {

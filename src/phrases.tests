@@ -1,20 +1,31 @@
 import ./ballots { Member }
-import ./names { Names }
+import ./helpers { named }
 import ./quotations { Quotation }
 import ./wording { withdrawals }
 
-fn named(all: [Str]) -> Names {
-  var names = Names.new()
-  for name in all { names.add(name, name) }
-  names
+// What the phrase asks for when Dave Smith writes it, in a poll of these outings and members. It's
+// under a quotation if one is `quoted`.
+fn asked_in(
+  outings: [Str],
+  phrase: Str,
+  club: [Str] = ["Ann Lee"],
+  quoted: Str? = none,
+) -> List<Request> {
+  (choices, members) = (named(outings), named(club))
+  author: Member = "Dave Smith"
+  context = Context { choices, members, author }
+  var quotation = Quotation.new(quoted else return requests(phrase, context))
+  quotation.requests(phrase, context)
 }
 
-// What the phrase asks for, when Dave Smith writes it.
 fn asked(phrase: Str) -> List<Request> {
-  choices = named(["Zoo", "Lyme Park", "Tatton Park", "Same as last year", "Whodunnit? Night"])
-  members = named(["Ann Lee", "Anne Roy", "Dave Jones", "Dave Smith"])
-  author: Member = "Dave Smith"
-  requests(phrase, Context { choices, members, author })
+  outings = ["Zoo", "Lyme Park", "Tatton Park", "Same as last year", "Whodunnit? Night"]
+  asked_in(outings, phrase, club: ["Ann Lee", "Anne Roy", "Dave Jones", "Dave Smith"])
+}
+
+fn asked_under(name: Str, phrase: Str, outings: [Str] = ["Zoo", "Lyme Park"]) -> List<Request> {
+  club = ["Ann Lee", "Anne Roy", "Dave Jones", "Dave Smith", "Will I"]
+  asked_in(outings, phrase, club, quoted: name)
 }
 
 test "a vote is a choice, with or without a lead-in" {
@@ -130,17 +141,14 @@ test "a word of refusal or doubt never gives a vote, wherever it stands" {
 }
 
 test "a number votes for the choice that has it, unless it has a sign" (number: u8) {
-  choices = named(["Route {number} Diner"])
-  members = named([])
-  author: Member = "Ann"
-  context = Context { choices, members, author }
+  diner = "Route {number} Diner"
   for plain in ["{number}", "#{number}", "Vote - {number}", "route-{number}", "{number} diner"] {
-    expect requests(plain, context) == [:choose("Route {number} Diner")]
+    expect asked_in([diner], plain) == [:choose(diner)]
   }
 
   for sign in "+ ＋ - − – £ $ €".words() {
     for signed in ["{sign}{number}", "I vote {sign}{number}!", "({sign}{number}) please"] {
-      expect requests(signed, context) is [] | [:unclear(_)]
+      expect asked_in([diner], signed) is [] | [:unclear(_)]
     }
   }
 }
@@ -237,10 +245,8 @@ table Outing | full_name: Str      | written: Str {
 
 // What the phrase asks for, in a poll of those outings and two parks.
 fn asked_of_outings(phrase: Str) -> List<Request> {
-  choices = named(Outing.all.map(outing => outing.full_name) + ["Lyme Park", "Tatton Park"])
-  members = named(["Ann Lee", "Will Ingram", "Am I Late"])
-  author: Member = "Dave Smith"
-  requests(phrase, Context { choices, members, author })
+  outings = Outing.all.map(outing => outing.full_name) + ["Lyme Park", "Tatton Park"]
+  asked_in(outings, phrase, club: ["Ann Lee", "Will Ingram", "Am I Late"])
 }
 
 test "a choice whose vote is being changed never gets it, however that's worded" (
@@ -349,15 +355,6 @@ test asked {
   "not the same as Anne"       => [:unclear(:not_understood), :same_as("Anne Roy")]
 }
 
-// What the phrase asks for, when Dave Smith writes it under a quotation from this name.
-fn asked_under(name: Str, phrase: Str, outings: [Str] = ["Zoo", "Lyme Park"]) -> List<Request> {
-  choices = named(outings)
-  members = named(["Ann Lee", "Anne Roy", "Dave Jones", "Dave Smith", "Will I"])
-  author: Member = "Dave Smith"
-  var quotation = Quotation.new(name)
-  quotation.requests(phrase, Context { choices, members, author })
-}
-
 test "under a quotation, agreeing copies its member, unless it's in doubt" {
   phrase = each("+1", "same", "same here", "me too")
   written = each("{phrase}", phrase.upper_ascii(), "({phrase}!) 👍", phrase.replace(" ", ", "))
@@ -384,10 +381,7 @@ test "any other phrase reads the same under a quotation" {
     "+1, unvote",
     "withdraw me too",
   )
-  choices = named(["Zoo", "Lyme Park"])
-  members = named(["Ann Lee"])
-  author: Member = "Dave Smith"
-  expect asked_under("Ann Lee", phrase) == requests(phrase, Context { choices, members, author })
+  expect asked_under("Ann Lee", phrase) == asked_in(["Zoo", "Lyme Park"], phrase)
 }
 
 test "a phrase that names a choice still names it under a quotation" {
@@ -397,14 +391,6 @@ test "a phrase that names a choice still names it under a quotation" {
   expect asked_under("Ann Lee", "same here", outings) == [:same_as("Ann Lee")]
   expect asked_under("Ann Lee", "same", ["Same Old Pub", "Same Again"])
     == [:unclear(:ambiguous(["Same Old Pub", "Same Again"]))]
-}
-
-// What the phrase asks for, in a poll of these choices.
-fn asked_in(outings: [Str], phrase: Str) -> List<Request> {
-  choices = named(outings)
-  members = named(["Ann Lee"])
-  author: Member = "Dave Smith"
-  requests(phrase, Context { choices, members, author })
 }
 
 // Words that mean something else in a poll with no choice of that name.

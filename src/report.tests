@@ -1,19 +1,13 @@
 import ./bold
+import ./helpers { thread_of }
 import ./poll as poll_file
 import ./thread
 
 const poll_text = "deadline: 2027-03-12 20:00\nchoice: Zoo\nchoice: Lyme Park\nchoice: Tatton Park"
 
-// The tally for posts that are given as (author, text), and are all in time.
 fn tally_of(posts: [(Str, Str)]) -> Text {
   poll = poll_file.parse(poll_text)
-  var numbered = List<thread.Post>()
-  for index, (author, text) in posts {
-    heading = ballots.Heading { number: index + 1, author, posted: poll.deadline }
-    numbered.push(thread.Post { heading, text })
-  }
-
-  counted = count.count(poll, numbered)
+  counted = count.count(poll, thread_of(posts))
   tally(poll, counted, unruled: counted)
 }
 

@@ -6,6 +6,16 @@ expect_line() {
   grep -qF -- "$1" tally || { echo "expected '$1' in: $(cut -c 1-200 tally | head -20)"; exit 1; }
 }
 
+# Runs a block of awk, which can use these functions to write one thing 200,000 times.
+long_text() {
+  awk 'function repeat(text,   i) { for (i = 0; i < 200000; i++) printf "%s", text }
+  function heading(author) { printf "\n#%d %s, 2027-03-01 09:00\n  ", ++number, author }
+  function post(before, repeated, after) {
+    heading("Member " (number + 1)); printf "%s", before; repeat(repeated); printf "%s", after
+  }
+  BEGIN '"$1"
+}
+
 printf 'deadline: 2027-03-12 20:00\nchoice: Chester Zoo\nchoice: Lyme Park\n' > poll
 
 # 1,000 members post 100 times each. Every fourth one copies member 1, who stays with the zoo.
@@ -40,13 +50,7 @@ shown=$(grep -cE ': (counted for|ignored) ' tally)
 [ "$shown" -eq 100000 ] || { echo "expected 100000 rulings, not $shown"; exit 1; }
 
 # Each post repeats one thing 200,000 times, and ends in a vote.
-awk 'function post(before, repeated, after,   i) {
-  number++
-  printf "#%d Member %d, 2027-03-01 09:00\n  %s", number, number, before
-  for (i = 0; i < 200000; i++) printf "%s", repeated
-  printf "%s\n", after
-}
-BEGIN {
+long_text '{
   post("", "[", "[b]zoo[/b]")
   post("", "[color=", " [b]zoo[/b]")
   post("", "[b]zoo[/b], ", "")
@@ -63,12 +67,8 @@ expect_line '[b]Chester Zoo: 5 votes[/b]'
 expect_line '[b]Lyme Park: 0 votes[/b]'
 
 # One ruling has 200,000 words and as long a note, and is on the post with 200,000 bold phrases.
-awk 'BEGIN {
-  printf "count: #3 Member 3 = "
-  for (i = 0; i < 200000; i++) printf "vote "
-  printf "lyme; "
-  for (i = 0; i < 200000; i++) printf "[b] "
-  printf "the end\n"
+long_text '{
+  printf "count: #3 Member 3 = "; repeat("vote "); printf "lyme; "; repeat("[b] "); print "the end"
 }' | cat poll - > ruled
 "$PROGRAM" ruled thread > tally
 expect_line '[b]Lyme Park: 1 vote[/b] - Member 3 (#3, ruled)'
@@ -87,9 +87,7 @@ expect_line '[b]Lyme Park: 1,001 votes[/b]'
 expect_line 'Member 3 (#100001, same as Member 1)'
 
 # A name of 200,000 words has as many "+1"s under it, and then posts have 200,000 quotations.
-awk 'function repeat(text,   i) { for (i = 0; i < 200000; i++) printf "%s", text }
-function heading(author) { printf "\n#%d %s, 2027-03-01 09:00\n  ", ++number, author }
-BEGIN {
+long_text '{
   heading("Ann"); printf "[b]lyme[/b]"
   heading("Bob"); printf "[quote=Ann"; repeat(" please"); printf "][/quote]"; repeat("[b]+1[/b], ")
   heading("Cat"); repeat("[quote=Ann][/quote][b]+1[/b]")
@@ -101,13 +99,7 @@ expect_line "Dan (#4) \"+1\": doesn't name another member."
 
 # With choices that are also set words, each post repeats one thing 200,000 times.
 printf 'deadline: 2027-03-12 20:00\nchoice: Chester Zoo = A\nchoice: Cancel = C, 1\n' > poll
-awk 'function post(before, repeated, after,   i) {
-  number++
-  printf "#%d Member %d, 2027-03-01 09:00\n  %s", number, number, before
-  for (i = 0; i < 200000; i++) printf "%s", repeated
-  printf "%s\n", after
-}
-BEGIN {
+long_text '{
   post("[b]Unvote, vote ", "a ", "zoo[/b]")
   post("[quote=Member 1][/quote][b]+", " ", "1[/b]")
   post("", "[quote][code][quote][/quote][/code][/quote]", "[b]A[/b]")
