@@ -3,6 +3,46 @@ import server/scenarios { CommandResult, run_command, write_file }
 import ./helpers { thread_file_of }
 import ./model
 
+const two_choices = "deadline: 2027-03-12 20:00\nchoice: Chester Zoo\nchoice: Lyme Park\n"
+
+fn run_with(poll_text: Str, thread_text: Str) -> CommandResult {
+  var run = CommandResult {}
+  scenarios.run(main, autostart: false, () => {
+    write_file("poll", poll_text)
+    run = run_command("poll", input: thread_text)
+  })
+
+  run
+}
+
+// A run that prints this `body` in a tally with no title, which has counted up to that post.
+fn tally_up_to(last_post: Int, body: Str) -> CommandResult {
+  stdout = """
+    [quote]
+    [b]Vote count[/b]
+    Deadline: Friday 12 March 2027 at 20:00. Counted up to post #{last_post}.
+
+    {body}
+    [/quote]
+
+    """
+  CommandResult { stdout }
+}
+
+// What's printed below the deadline, without the blank lines, for posts that are given as (author,
+// text).
+fn tally_lines_in(listed: Str, posts: [(Str, Str)]) -> List<Text> {
+  run = run_with("deadline: 2027-03-12 20:00\n{listed}", thread_file_of(posts))
+  expect run.exit_code == 0 and run.stderr == ""
+
+  lines = run.stdout.lines().filter(line => not line.is_empty())
+  lines[3..lines.size - 1].map(line => copy line)
+}
+
+fn tally_lines(posts: [(Str, Str)], rest_of_poll: Str = "") -> List<Text> {
+  tally_lines_in("choice: Chester Zoo\nchoice: Lyme Park\n{rest_of_poll}", posts)
+}
+
 const example_poll: [u8] = embed "../example/poll.txt"
 const example_thread: [u8] = embed "../example/thread.txt"
 const example_tally: [u8] = embed "../example/tally.txt"
@@ -72,11 +112,8 @@ test "a missing file or operand exits with 2" with scenarios {
 }
 
 test "the whole tally matches a simple model" (posts: List<model.Post>) with scenarios {
-  scenarios.run(main, autostart: false, () => {
-    write_file("poll", model.poll_text)
-    expect run_command("poll", input: model.thread_text(posts))
-      == CommandResult { stdout: model.tally_text(posts) }
-  })
+  expect run_with(model.poll_text, model.thread_text(posts))
+    == CommandResult { stdout: model.tally_text(posts) }
 }
 
 // Like an organiser, this takes out each ruling that's refused, and counts again.
@@ -113,22 +150,6 @@ test "posting the tally changes only how far it has counted" with scenarios {
     expect run_command("poll", input: concat([example_thread, post]))
       == CommandResult { stdout: tally.replace("up to post #10", "up to post #12") }
   })
-}
-
-const two_choices = "deadline: 2027-03-12 20:00\nchoice: Chester Zoo\nchoice: Lyme Park\n"
-
-// What's printed below the deadline, without the blank lines, for posts that are given as (author,
-// text).
-fn tally_lines_in(listed: Str, posts: [(Str, Str)]) -> List<Text> {
-  run = run_with("deadline: 2027-03-12 20:00\n{listed}", thread_file_of(posts))
-  expect run.exit_code == 0 and run.stderr == ""
-
-  lines = run.stdout.lines().filter(line => not line.is_empty())
-  lines[3..lines.size - 1].map(line => copy line)
-}
-
-fn tally_lines(posts: [(Str, Str)], rest_of_poll: Str = "") -> List<Text> {
-  tally_lines_in("choice: Chester Zoo\nchoice: Lyme Park\n{rest_of_poll}", posts)
 }
 
 test "an author who has someone's nickname as their name is another member" with scenarios {
@@ -175,13 +196,11 @@ test "a member has one vote from all of their listed accounts" with scenarios {
 }
 
 test "a nickname can't be one member's and another's account" with scenarios {
-  scenarios.run(main, autostart: false, () => {
-    write_file("poll", "{two_choices}member: Dave Jones = Dave\nmember: David Roy = @dave\n")
-    expect run_command("poll", input: "") == CommandResult {
-      exit_code: 1,
-      stderr: "votes: poll:5: \"dave\" already stands for Dave Jones\n",
-    }
-  })
+  members = "member: Dave Jones = Dave\nmember: David Roy = @dave\n"
+  expect run_with("{two_choices}{members}", "") == CommandResult {
+    exit_code: 1,
+    stderr: "votes: poll:5: \"dave\" already stands for Dave Jones\n",
+  }
 }
 
 test "a vote between the halves of someone's strikeout is listed as unclear" with scenarios {
@@ -279,16 +298,6 @@ const ruled_thread = """
 
 const four_choices = "{two_choices}choice: Tatton Park\nchoice: Ten Pin Bowling\n"
 
-fn run_with(poll_text: Str, thread_text: Str) -> CommandResult {
-  var run = CommandResult {}
-  scenarios.run(main, autostart: false, () => {
-    write_file("poll", poll_text)
-    run = run_command("poll", input: thread_text)
-  })
-
-  run
-}
-
 // Why `ruled_thread` gets no tally with these rulings, which begin on line 7 of the poll.
 fn refusal_of(rulings: Str) -> Text {
   run = run_with("{four_choices}member: Margaret Okafor = Mags, @mags1952\n{rulings}", ruled_thread)
@@ -356,10 +365,6 @@ test "rulings are marked and listed, with the verdict that there'd be without th
       Shift swapped! [b]Tatton[/b]
     """
   expected = """
-    [quote]
-    [b]Vote count[/b]
-    Deadline: Friday 12 March 2027 at 20:00. Counted up to post #16.
-
     [b]Tatton Park: 2 votes[/b] - Priya (#7, ruled), Dave Jones (#16)
     [b]Chester Zoo: 1 vote[/b] - Colin (#8)
     [b]Lyme Park: 0 votes[/b]
@@ -372,10 +377,8 @@ test "rulings are marked and listed, with the verdict that there'd be without th
     Dave Jones (#9) "I'm out": counted as a withdrawal. Has since voted in #16.
     Colin (#14) "ten": ignored (that's the meeting time). The vote for Chester Zoo in #8 stands.
     Without these rulings: "Tied: Lyme Park, Tatton Park and Ten Pin Bowling, each with 1 of 3 votes."
-    [/quote]
-
     """
-  expect run_with("{four_choices}{rulings}", posts) == CommandResult { stdout: expected }
+  expect run_with("{four_choices}{rulings}", posts) == tally_up_to(16, expected)
 }
 
 test "a counted post can be copied, and someone who only copies it isn't marked" with scenarios {
@@ -398,10 +401,6 @@ test "a counted post can be copied, and someone who only copies it isn't marked"
       Or [b]the park[/b].
     """
   expected = """
-    [quote]
-    [b]Vote count[/b]
-    Deadline: Friday 12 March 2027 at 20:00. Counted up to post #6.
-
     [b]Chester Zoo: 2 votes[/b] - Bob (#3, same as Ann), Tom (#4, same as Ann, ruled)
     [b]Lyme Park: 1 vote[/b] - Ann (#5)
     [b]Tatton Park: 0 votes[/b]
@@ -416,10 +415,8 @@ test "a counted post can be copied, and someone who only copies it isn't marked"
 
     [u]Unclear votes[/u]
     Tom (#6) "the park": could mean Lyme Park or Tatton Park. The vote for Chester Zoo in #4 stands.
-    [/quote]
-
     """
-  expect run_with("{four_choices}{rulings}", posts) == CommandResult { stdout: expected }
+  expect run_with("{four_choices}{rulings}", posts) == tally_up_to(6, expected)
 }
 
 test "an ignored post's line ends as an unclear one's does, even after the deadline"
@@ -446,10 +443,6 @@ test "an ignored post's line ends as an unclear one's does, even after the deadl
       [b]Tatton[/b]
     """
   expected = """
-    [quote]
-    [b]Vote count[/b]
-    Deadline: Friday 12 March 2027 at 20:00. Counted up to post #5.
-
     [b]Chester Zoo: 1 vote[/b] - Bob (#3, same as Ann)
     [b]Lyme Park: 0 votes[/b]
     [b]Tatton Park: 0 votes[/b]
@@ -468,10 +461,8 @@ test "an ignored post's line ends as an unclear one's does, even after the deadl
 
     [u]After the deadline[/u]
     Cat (#7)
-    [/quote]
-
     """
-  expect run_with("{four_choices}{rulings}", posts) == CommandResult { stdout: expected }
+  expect run_with("{four_choices}{rulings}", posts) == tally_up_to(5, expected)
 }
 
 test "a ruling covers a post with no bold or broken tags, and its note can't bring in tags"
@@ -493,10 +484,6 @@ test "a ruling covers a post with no bold or broken tags, and its note can't bri
       [quote=Ann][b]Tatton[/b][/quote] [b]Can't make it[/b]
     """
   expected = """
-    [quote]
-    [b]Vote count[/b]
-    Deadline: Friday 12 March 2027 at 20:00. Counted up to post #4.
-
     [b]Lyme Park: 1 vote[/b] - Margaret Okafor (#3, ruled)
     [b]Chester Zoo: 0 votes[/b]
     [b]Tatton Park: 0 votes[/b]
@@ -515,10 +502,8 @@ test "a ruling covers a post with no bold or broken tags, and its note can't bri
 
     [u]Other bold text, not read as votes[/u]
     "poured" (#2)
-    [/quote]
-
     """
-  expect run_with("{first}\n{four_choices}{rest}", posts) == CommandResult { stdout: expected }
+  expect run_with("{first}\n{four_choices}{rest}", posts) == tally_up_to(4, expected)
 }
 
 test "a note is shown whole, though an excerpt is cut short" with scenarios {
@@ -543,18 +528,12 @@ test "a \"+1\" under a quotation copies the quoted member" with scenarios {
       [quote="Ann Lee"][b]Chester Zoo[/b][/quote] [b]Same here.[/b]
     """
   expected = """
-    [quote]
-    [b]Vote count[/b]
-    Deadline: Friday 12 March 2027 at 20:00. Counted up to post #5.
-
     [b]Chester Zoo: 3 votes[/b] - Ann Lee (#1), Tom (#2, same as Ann Lee), Aisha (#5, same as Ann Lee)
     [b]Lyme Park: 2 votes[/b] - Colin (#3), Priya (#4, same as Colin)
 
     In the lead: Chester Zoo, with 3 of 5 votes.
-    [/quote]
-
     """
-  expect run_with(two_choices, posts) == CommandResult { stdout: expected }
+  expect run_with(two_choices, posts) == tally_up_to(5, expected)
 }
 
 test "a \"+1\" may name a nickname or account, replace a vote or follow a withdrawal"
@@ -574,19 +553,13 @@ test "a \"+1\" may name a nickname or account, replace a vote or follow a withdr
       [b]+1[/b]
     """
   expected = """
-    [quote]
-    [b]Vote count[/b]
-    Deadline: Friday 12 March 2027 at 20:00. Counted up to post #5.
-
     [b]Lyme Park: 3 votes[/b] - Margaret Okafor (#1), Tom (#4, same as Margaret Okafor), Colin (#5, same as Margaret Okafor)
     [b]Chester Zoo: 0 votes[/b]
 
     In the lead: Lyme Park, with 3 of 3 votes.
-    [/quote]
-
     """
   expect run_with("{two_choices}member: Margaret Okafor = Mags, @mags1952", posts)
-    == CommandResult { stdout: expected }
+    == tally_up_to(5, expected)
 }
 
 test "a \"+1\" goes with the nearest quotation above it, and is only bold text with none"
@@ -613,10 +586,6 @@ test "a \"+1\" goes with the nearest quotation above it, and is only bold text w
       [b]Me too[/b]
     """
   expected = """
-    [quote]
-    [b]Vote count[/b]
-    Deadline: Friday 12 March 2027 at 20:00. Counted up to post #6.
-
     [b]Lyme Park: 3 votes[/b] - Colin (#2), Tom (#3, same as Colin), Priya (#4, same as Colin)
     [b]Chester Zoo: 1 vote[/b] - Ann Lee (#1)
 
@@ -624,10 +593,8 @@ test "a \"+1\" goes with the nearest quotation above it, and is only bold text w
 
     [u]Other bold text, not read as votes[/u]
     "+1" (#5), "Me too" (#6)
-    [/quote]
-
     """
-  expect run_with(two_choices, posts) == CommandResult { stdout: expected }
+  expect run_with(two_choices, posts) == tally_up_to(6, expected)
 }
 
 test "a \"+1\" that can't be counted is listed with the reason" with scenarios {
@@ -650,10 +617,6 @@ test "a \"+1\" that can't be counted is listed with the reason" with scenarios {
       [quote=Dave Smith][b]Zoo[/b][/quote] [b]same here[/b]
     """
   expected = """
-    [quote]
-    [b]Vote count[/b]
-    Deadline: Friday 12 March 2027 at 20:00. Counted up to post #8.
-
     [b]Chester Zoo: 2 votes[/b] - Dave Jones (#1), Dave Smith (#2)
     [b]Lyme Park: 1 vote[/b] - Tom (#3)
 
@@ -665,10 +628,8 @@ test "a \"+1\" that can't be counted is listed with the reason" with scenarios {
     Aisha (#6) "+1?": doesn't plainly name one choice. No vote is counted.
     Colin (#7) "Me too", "Lyme": asks for different things. No vote is counted.
     Dave Smith (#8) "same here": doesn't name another member. The vote for Chester Zoo in #2 stands.
-    [/quote]
-
     """
-  expect run_with(two_choices, posts) == CommandResult { stdout: expected }
+  expect run_with(two_choices, posts) == tally_up_to(8, expected)
 }
 
 test "a \"+1\" can be ignored or late" with scenarios {
@@ -683,10 +644,6 @@ test "a \"+1\" can be ignored or late" with scenarios {
       [quote=Ann Lee][b]Zoo[/b], and a picnic.[/quote] [b]+1[/b]
     """
   expected = """
-    [quote]
-    [b]Vote count[/b]
-    Deadline: Friday 12 March 2027 at 20:00. Counted up to post #3.
-
     [b]Chester Zoo: 1 vote[/b] - Ann Lee (#1)
     [b]Lyme Park: 1 vote[/b] - Tom (#2)
 
@@ -698,11 +655,9 @@ test "a \"+1\" can be ignored or late" with scenarios {
 
     [u]After the deadline[/u]
     Priya (#4)
-    [/quote]
-
     """
   expect run_with("{two_choices}ignore: #3 Tom; he meant the picnic", posts)
-    == CommandResult { stdout: expected }
+    == tally_up_to(3, expected)
 }
 
 test "a choice called \"Same\" is still named under a quotation" with scenarios {
@@ -717,10 +672,6 @@ test "a choice called \"Same\" is still named under a quotation" with scenarios 
       [quote=Ann Lee][b]Zoo[/b][/quote] [b]+1 to that[/b]
     """
   expected = """
-    [quote]
-    [b]Vote count[/b]
-    Deadline: Friday 12 March 2027 at 20:00. Counted up to post #4.
-
     [b]Chester Zoo: 2 votes[/b] - Ann Lee (#1), Priya (#3, same as Ann Lee)
     [b]Same Old Pub: 1 vote[/b] - Tom (#2)
     [b]Lyme Park: 0 votes[/b]
@@ -729,10 +680,8 @@ test "a choice called \"Same\" is still named under a quotation" with scenarios 
 
     [u]Other bold text, not read as votes[/u]
     "+1 to that" (#4)
-    [/quote]
-
     """
-  expect run_with("{two_choices}choice: Same Old Pub", posts) == CommandResult { stdout: expected }
+  expect run_with("{two_choices}choice: Same Old Pub", posts) == tally_up_to(4, expected)
 }
 
 test "a \"+1\" is refused as a ruling's words, even on a post with a quotation" with scenarios {
