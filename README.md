@@ -1,20 +1,52 @@
 # votes
 
-Counts the bold votes in a forum thread, and prints a tally that's ready to post there. It follows
-nicknames, abbreviations, withdrawals, changes of mind and "same as", up to a deadline. Where it
-misreads a post, the organiser can rule on it, and the tally shows that she has.
+This is a command for a club that picks its outings in a forum thread, where members put their votes
+in bold amid ordinary chat. It reads the thread, and prints a tally that's ready to post there. It
+follows nicknames, abbreviations, withdrawals, changes of mind and "same as" up to a deadline, and
+lists the posts that it can't make out. If it misreads one, the organiser can rule on it, and the
+tally shows that she has.
+
+## Counting a thread
+Describe the poll in one file, and copy the thread into another. Then build the program, and give it
+the two files. These commands count the example, from the project's top folder:
 
     stet build
     tmp/main example/poll.txt example/thread.txt
 
-That prints [example/tally.txt](example/tally.txt): each choice with its supporters and their post
-numbers, and then any rulings, withdrawals, unclear votes and late ones. With no second file, the
-thread is read from standard input. It exits with 1 for a mistake in a file, which it names by line,
-with 2 for a wrong argument or a file that can't be read, and with 3 if the tally can't be written.
+They print this tally, which gives each choice with its supporters and their post numbers:
+
+    [quote]
+    [b]March outing[/b]
+    Deadline: Friday 12 March 2027 at 20:00. Counted up to post #10.
+
+    [b]Lyme Park: 3 votes[/b] - Tom (#4, same as Margaret Okafor), Siobhan (#5), Aisha (#10)
+    [b]Chester Zoo: 2 votes[/b] - Margaret Okafor (#6), Colin (#8)
+    [b]Science and Industry Museum: 1 vote[/b] - Priya (#3)
+    [b]Tatton Park: 0 votes[/b]
+
+    In the lead: Lyme Park, with 3 of 6 votes.
+
+    [u]Withdrawn[/u]
+    Dave Jones (#9)
+
+    [u]Unclear votes[/u]
+    Priya (#7) "the park": could mean Lyme Park or Tatton Park. The vote for Science and Industry Museum in #3 stands.
+
+    [u]After the deadline[/u]
+    Tom (#11)
+
+    [u]Other bold text, not read as votes[/u]
+    "poured" (#3)
+    [/quote]
+
+With no second file, the program reads the thread from standard input. It exits with 1 for a mistake
+in a file, which it names by line, with 2 for a wrong argument or a file that can't be read, and
+with 3 if the tally can't be written.
 
 ## The two files
-Both are UTF-8. The poll needs a deadline and at least one choice. Nicknames go after `=`, and a
-line that starts with `#` is a comment. Members only need listing if they have nicknames.
+Both files are UTF-8 text. The poll needs a deadline and at least one choice. Nicknames go after
+`=`, and a line that starts with `#` is a comment. Anyone who posts is a member, so members only
+need listing if they have nicknames or other accounts.
 
     title: March outing
     deadline: 2027-03-12 20:00
@@ -26,8 +58,9 @@ List members by their account names. A plain nickname serves only in "same as", 
 Peggy is someone else. One with a leading `@` is also a second account: posts from mags1952 are
 Margaret's, and she still has just one vote.
 
-In the thread, each post is a heading at the left margin, with its text indented below it. Post
-numbers have to rise. Write the times and the deadline as the forum's clock shows them.
+In the thread, each post is a heading at the left margin, with its text indented below it. The
+indent stops a member from forging a heading. Post numbers have to rise. Write the times and the
+deadline as the forum's clock shows them.
 
     #1 Margaret Okafor, 2027-03-01 09:15
       I'll start us off: [b]Lyme[/b].
@@ -55,9 +88,9 @@ listed as `Tom (#2, same as Ann Lee)`:
       [b]+1[/b]
 
 Nothing inside `[quote]`, `[s]` or `[code]` votes. If such a tag in a quotation covers or uncovers
-the member's own bold, the post is unclear. Other bold text is listed at the end of the tally, so
-that a misspelled vote can be spotted. Add it as a nickname, and count again. [NOTES.md](NOTES.md)
-has the finer rules.
+the member's own bold, the post is unclear. The program doesn't guess at misspellings, but it lists
+other bold text at the end of the tally, so that you can spot a misspelled vote. Add the spelling as
+a nickname, and count again. [NOTES.md](NOTES.md) has the finer rules.
 
 ## Rulings
 The example's tally has an unclear post:
@@ -73,7 +106,8 @@ after the first `;` is a note.
 
 `count:` reads the post as if the words after `=` were its one bold phrase, so they may vote,
 withdraw or say "same as". `ignore:` reads it as having no bold, so any earlier vote stands. Either
-replaces whatever the post holds, and the member's later vote or withdrawal still wins.
+replaces whatever the post holds, even a clear vote or broken tags, and the member's later vote or
+withdrawal still wins.
 
 Priya is now listed for Tatton Park as `Priya (#7, ruled)`, and this follows the verdict:
 
@@ -82,100 +116,108 @@ Priya is now listed for Tatton Park as `Priya (#7, ruled)`, and this follows the
     Colin (#8) "Ches. Zoo": ignored (he was only joking). No vote is counted.
     Without these rulings: "In the lead: Lyme Park, with 3 of 6 votes."
 
-A ruling is a mistake in the poll, and there's no tally, if:
-- it's malformed, it's the second on its post, or the post isn't in the thread
-- the name isn't an account of the member who wrote the post. Their listed name or an `@` account
+A ruling is a mistake in the poll, and there's no tally, in these cases:
+- It's malformed, it's the second on its post, or the post isn't in the thread.
+- The name isn't an account of the member who wrote the post. Their listed name or an `@` account
   will do (`mags1952`, without the `@`), but a plain nickname won't.
-- it's a `count:` on a post after the deadline
-- its words wouldn't be a clear vote or withdrawal at that point in the thread
+- It's a `count:` on a post after the deadline.
+- Its words wouldn't be a clear vote or withdrawal at that point in the thread.
 
 Look at the unclear votes again after a ruling. A later "unvote zoo" or "same as" is judged by the
 ruled votes, so it may now need a ruling too.
 
 ## Limits
-- Chat outside the bold is never read, so `not [b]Zoo[/b]` votes.
-- A bare abbreviation votes, even if it was only emphasis.
-- A word that's a choice's whole name or nickname is read as that choice, even in chat. So with a
-  choice called A, a bold "what a day" is unclear, and with one called AM, so is "I am for PM".
-- The word "I" is the exception. If a choice is called I, "I" votes for it, but "I and B" votes for
-  B, and "Unvote, vote I" only withdraws. It's best to skip that letter.
-- That's only so of a whole name. Give `Option A` the nickname `A`, or "A and B" votes for Option B.
-- Only the listed tags quote or strike out, so `>` and `~~` don't. They're `[quote]`, `[s]`,
-  `[strike]` and `[del]`, with `[code]` and `[noparse]` for code.
-- A question without a question mark may be read as a vote.
-- For a `+1`, the tag has to be like `[quote=Ann Lee]` or `[quote="Ann Lee"]`. With no name, or in
-  another form such as `[quote=Ann Lee;12]`, the post is unclear.
+**Some posts are miscounted without a warning,** so read the thread beside the tally. A ruling can
+put any of these right.
+- Chat outside the bold is never read, so `not [b]Zoo[/b]`, `[b]Unvote[/b]: [b]Zoo[/b]` and
+  `[b]Park[/b]ing` all vote.
+- Bold that was only emphasis counts if it fits. A bold "PS" votes for Peak Safari, and a bold
+  "withdrawn" in chat withdraws.
+- "I'd prefer that to the zoo" votes for the zoo, and a question without a question mark may too.
+- "Same as" can hit a stranger: "John's" finds Sue Johnson, and "#2" finds dave_2.
 - The quoted words are never read, so a `+1` copies the member's vote as it then stands. If Ann has
   changed her mind since the post that Tom quotes, he gets her new choice, and he gets her vote even
-  if he only quoted her chat. A ruling can put either right.
+  if he only quoted her chat.
+- Only `[quote]`, `[s]`, `[strike]` and `[del]` quote or strike out, with `[code]` and `[noparse]`
+  for code. Bold in quotation marks, after `>`, between `~~` or in any other tag still votes.
+- A mistyped tag after good bold can go unnoticed. So can quotations that end and restart the
+  author's own code.
+
+**Some good votes are listed and not counted.**
+- The program doesn't understand "Same as Will" for William, "M.O.S.I." for MOSI, or "Unvote zoo,
+  vote Whodunnit? Night".
+- For a `+1`, the tag has to be like `[quote=Ann Lee]` or `[quote="Ann Lee"]`. With no name, or in
+  another form such as `[quote=Ann Lee;12]`, the post is unclear.
+
+**Take care when you write the two files.**
+- A heading that's indented is text of the post above it. A comment after a choice is part of its
+  name, and a comma splits an `@` account in two.
+- A word that's a choice's whole name or nickname is read as that choice, even in chat. So with a
+  choice called A, a bold "what a day" is unclear, and with one called AM, so is "I am for PM".
+- That isn't so of a word that's only part of a name. Give `Option A` the nickname `A`, or "A and B"
+  votes for Option B.
+- Nor is it so of the word "I". If a choice is called I, "I" votes for it, but "I and B" votes for
+  B, and "Unvote, vote I" only withdraws. It's best to skip that letter.
 
 ## What's proved, and what's tested
-The proofs cover every run that ends without a panic.
+The program splits each post into tags and text, reads its bold as requests (votes, withdrawals and
+"same as"), counts those, and writes the tally. The counting is proved. Most of the reading and the
+writing is only tested, so a misread post can still be miscounted. The proofs cover every run that
+ends without a panic. Here is how far they go at each step.
 
-**Counting** is proved for a whole thread, once each post has been read as requests: votes,
-withdrawals and "same as". That reading is only tested, so a misread post can still be miscounted.
-The proofs of counting, rulings and "+1" also stop at the numbers and lists, and turning those into
-the tally's text is only tested.
-- A post from a listed account goes to a member whom it's listed for, and any other post to a member
-  of the account's own name, whatever the plain nicknames are. It changes nobody else's vote.
-- Nobody has two live votes. The standings have every choice, most votes first, and count each live
-  vote once.
+**Reading the files.** Files that are accepted are proved to give choices with different names, and
+posts whose numbers rise. The rest is only tested, including that a file with a repeat is refused,
+what `@` means, and that no account is listed for two members.
+
+**Finding the author.** A post from a listed account is proved to go to a member whom it's listed
+for, and any other post to a member of the account's own name, whatever the plain nicknames are.
+Which spellings are the same account, and that an unlisted account stays one member, is only tested.
+
+**Finding the bold.** Once a post is split into tags and text, it's proved that the words inside a
+quotation, a strikeout or code never change the tally, however the tags nest, overlap or fail to
+close. That proof doesn't cover whether a ruling is refused, and it's only about words: a quoted tag
+can make a post unclear, and the name in a quotation's tag decides whom a "+1" copies. It's also
+proved that a post's tags are found to be broken if quoted strikeout tags cover bold that the author
+didn't strike out, or uncover bold that they did. Finding the same of code tags, or of a strikeout
+whose tags they hide, is only tested. So are recognizing tags, collecting the bold text, noticing
+stray tags, and listing a post whose tags are broken.
+
+**Reading the bold.** What a phrase or an abbreviation means is only tested, such as that a refusal,
+a question or an offer of two choices isn't a vote. So is whom "same as" means, and that all of a
+post's phrases are read. A little more is proved under a quotation. A post with "+1", "same", "same
+here" or "me too" there counts as a vote or is among the unclear posts, if it's in time and isn't
+ruled on. A phrase that would only withdraw, and then has a "+1", is unclear. Any other phrase,
+taken alone, means the same there as anywhere else. Which quotation a "+1" is under, and that it
+copies the member whom the tag names, is only tested.
+
+**Counting.** Once the posts are read as requests, all of this is proved for a whole thread:
 - A post takes effect just when it's in time and clear: each of its requests can be met, and
   whatever follows a vote is a vote for the same choice. Any other post changes no vote.
 - Each member ends with what they asked for in their latest post that took effect. "Same as" gives
-  the other member's choice at that moment, and nobody else's post changes it afterward.
+  the other member's choice at that moment, and no post changes anyone's vote but its author's.
+- Nobody has two live votes. The standings have every choice, most votes first, and count each live
+  vote once.
 - The lists have exactly the unclear posts, the late posts that asked for something, and the members
   whose latest post that took effect was a withdrawal.
-- What's said beside an unclear or ruled post is true: that the earlier vote stands, that no vote is
+- What's noted for an unclear or ruled post is true: that the earlier vote stands, that no vote is
   counted, or that the member has since voted or withdrawn.
 
-Once the **rulings** have been accepted, this is proved of them:
-- Each ruling is on a post in the thread, and names an account of the member who wrote it.
-- The list of rulings has every ruled post and no other, in post order, with its note and what it
-  really came to: a vote for that choice, a withdrawal or nothing. A counted post is always clear
-  and in time, and an ignored one asks for nothing.
-- Any other post asks for just what it would with no rulings, and the rules above still hold, so a
-  late post never counts. If a member's last post is in time, isn't ruled on, and just names a
-  choice or says "unvote", that's how they end, whatever the rulings are.
+**Applying rulings.** Each ruling that's accepted is proved to be on a post in the thread, and to
+name an account of its author. The list of rulings has every ruled post and no other, in post order,
+with its note and what it really came to. A counted post is always clear and in time, an ignored one
+asks for nothing, and any other asks for just what it would with no rulings. The rules of counting
+still hold, so a member whose last post is in time, isn't ruled on, and just names a choice or says
+"unvote" ends that way, whatever the rulings are. It's only tested that a sound ruling is accepted
+and read as its words say, and that the right reason is given for refusing one.
 
-Once a **"+1"**, "same", "same here" or "me too" has been found under a quotation, its post is proved
-to count as a vote or to be among the unclear posts, if it's in time and isn't ruled on. A phrase
-that would only withdraw, and then has a "+1", is proved to be unclear there. Any other phrase,
-taken alone, is proved to mean the same there as anywhere else.
+**Writing the tally.** The text is proved to be one `[quote]` with no tags inside but `[b]` and
+`[u]`, whatever the title, the names, the notes and the posts hold. The rest is only tested: that
+posting it casts no vote, that it shows the numbers and lists above, and its wording, order,
+excerpts, reasons, "ruled" marks, other bold text and verdicts, with and without the rulings.
 
-**Quotations, strikeouts and code** are proved once a post has been split into tags and text.
-- Adding, removing or changing the words inside them never changes the tally, however the tags nest,
-  overlap or fail to close. The proof doesn't cover whether a ruling is refused.
-- That's true only of words. A stray tag inside a quotation can make the post unclear, and the name
-  in a quotation's tag decides whom a "+1" copies.
-- If strikeout tags in a quotation cover bold that the author didn't strike out, or uncover bold
-  that they did, the post's tags are found to be broken. That the tally then lists the post is
-  tested. Finding the same of code tags, or of a strikeout whose tags they hide, is only tested.
+Besides examples of each step, the tests compare the whole tally with a simple model's, on generated
+threads and rulings (src/model.tests). A script counts 100,000 posts with no rulings, with one on
+each, and with a "+1" in each. These commands run the proofs and the tests:
 
-**The tally's text** is proved to be one `[quote]` with no tags inside but `[b]` and `[u]`, whatever
-the title, the names, the notes and the posts hold. That it then casts no vote when it's posted is
-tested.
-
-**The two files**, once they're accepted, are proved to give choices with different names, and posts
-whose numbers rise. That a file with a repeat is refused, and not just read without it, is tested.
-
-Only tested:
-- the rest of reading the files, including the `@` and that no account is listed for two members
-- recognizing tags and those that are only shown as code, finding the bold text and noticing stray
-  tags
-- that all of a post's bold phrases are read, under a quotation or not
-- which quotation a "+1" is under, whom its tag names, and that the "+1" copies that member
-- which spellings are the same account, that an unlisted account stays one member, and whom
-  "same as" means, including that a later namesake doesn't affect an earlier one
-- what a phrase or an abbreviation means, such as that a refusal, a question, a word that fits two
-  choices or a phrase that offers two isn't a vote, that "+ 1" is "+1", and that "Cancel my vote"
-  withdraws
-- that a sound ruling is accepted, that it's read as its words say, the reason for refusing one, its
-  excerpts, the "ruled" marks, and the verdict "without these rulings", which comes from counting
-  the same thread again with none
-- the verdict, the reason that's given for an unclear post, the list of other bold text, the order
-  of supporters, withdrawals and level choices, and the tally's wording
-
-The whole text of the tally is compared with a simple model's on generated threads and rulings
-(src/model.tests), and a script counts 100,000 posts, with no rulings, with one on each, and with a
-"+1" in each.
+    stet prove --thorough
+    stet test --thorough --scripts
