@@ -1,6 +1,6 @@
 // Finds what a post's author put in bold, leaving out what's quoted, struck out or shown as code.
-// Text in any of those three is "covered", or hidden. The author's "own" tags are those outside
-// every quotation.
+// Text in any of those three is "covered". The author's "own" tags are those outside every
+// quotation.
 part broken_tags, proofs/bold
 
 import unicode
@@ -34,7 +34,7 @@ fn Depths.of(self, tag: Tag) -> edit Size {
 
 fn Depths.is_quoted(self) -> Bool { @quote > 0 or @code > 0 }
 
-fn Depths.is_hidden(self) -> Bool { @is_quoted() or @strike > 0 }
+fn Depths.is_covered(self) -> Bool { @is_quoted() or @strike > 0 }
 
 // A quotation that was trimmed in the middle of its bold doesn't make the reply bold.
 fn Depths.ignores(self, tag: Tag) -> Bool { tag is :bold and @is_quoted() }
@@ -119,7 +119,7 @@ fn without_covered_words(tokens: [Token]) -> List<Token> {
     invariant depths.strike == depth(tokens[..position], :strike)
     invariant depths.code == depth(tokens[..position], :code)
 
-    if not (token is :text(_) | :name(_) and depths.is_hidden()) { kept.push(token) }
+    if not (token is :text(_) | :name(_) and depths.is_covered()) { kept.push(token) }
     depths.pass(token)
   }
 

@@ -7,31 +7,31 @@ fn is_broken(tokens: [Token]) -> Bool {
 
 // A tag has lost its partner, in a place where that could hide a vote or make one.
 fn has_stray_tag(tokens: [Token]) -> Bool {
-  var depths = Depths {}, has_uncovered_bold = false, is_hiding_bold = false
+  var depths = Depths {}, has_uncovered_bold = false, is_covering_bold = false
   for token in tokens {
     match token {
-      :open(:bold) => if depths.is_hidden() {
-        is_hiding_bold = true
+      :open(:bold) => if depths.is_covered() {
+        is_covering_bold = true
       } else {
         has_uncovered_bold = true
       }
       // A vote may have lost its opening tag. After a whole one, an extra [/b] is harmless.
-      :close(:bold) => if depths.bold == 0 and not depths.is_hidden() and not has_uncovered_bold {
+      :close(:bold) => if depths.bold == 0 and not depths.is_covered() and not has_uncovered_bold {
         return true
       }
       // With its opening tag lost, the quotation or strikeout may cover any of the bold before it.
       :close(tag) => if depths.of(tag) == 0 and has_uncovered_bold { return true }
       // Bold that's already open carries on into a strikeout, and out of one.
-      :open(_) => if depths.bold > 0 { is_hiding_bold = true }
+      :open(_) => if depths.bold > 0 { is_covering_bold = true }
       :text(_) => if depths.bold > 0 { has_uncovered_bold = true }
       :name(_) | :shown_open(_) | :shown_close(_) => {}
     }
 
     depths.pass(token)
-    if not depths.is_hidden() { is_hiding_bold = false }
+    if not depths.is_covered() { is_covering_bold = false }
   }
 
-  depths.bold > 0 or is_hiding_bold
+  depths.bold > 0 or is_covering_bold
 }
 
 // A strikeout that began in a quotation runs on past its end, over the author's own bold, or a
@@ -120,7 +120,7 @@ fn OwnTags.has_counted_an_example(self, forum: Depths, later: LaterEnds) -> Bool
   has_lone_tag and (leaves_code_unpaired or leaves_quotation_unpaired or pairs_only_in_own_code)
 }
 
-fn Depths.shows_bold(self) -> Bool { @bold > 0 and not @is_hidden() }
+fn Depths.shows_bold(self) -> Bool { @bold > 0 and not @is_covered() }
 
 // In a quotation, only quotation tags count. In code, so do those for code.
 fn Depths.pass_if_own(edit self, token: Token) {

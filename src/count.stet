@@ -1,13 +1,13 @@
 // Goes through the thread a post at a time, and keeps all that the tally has to mention.
 part proofs/count
 
+import ./accounts { Roll, is_owner }
 import ./ballots { Ballots, Doubt, Heading, Member, Outcome, Vote }
 import ./bold
 import ./history { Turn, asks_to_vote, posts_with, votes_after, withdrawn_in }
 import ./names { Context }
 import ./poll { Poll, account_key, is_listed, names_of }
 import ./readings { Reading, has_agreement, read_post }
-import ./accounts { Roll, is_owner }
 import ./rulings { Ruled, Ruling, is_effect }
 import ./tags
 import ./thread { Post }

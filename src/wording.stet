@@ -1,5 +1,5 @@
 // Tells a poll's choices from the set words around them, such as "vote", "new" and "unvote". A
-// choice's name isn't a set word, so code that looks for a set word asks here.
+// word that's a choice's whole name or nickname is that choice, and not a set word.
 import ./names { Names }
 import ./words
 
